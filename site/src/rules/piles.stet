@@ -94,6 +94,9 @@ pub fn Piles.silence_rate(self) -> Percent {
 
 // The true effect of ringing, which psychologists call ΔP.
 pub fn Piles.effect(self) -> Effect {
+  claim result * @rings() * @silences()
+    == 100 * (@bell_treat * @silences() - @silence_treat * @rings())
+
   // A bell is never called helpful, harmful or useless unless the odds of a treat say so too.
   claim (result > 0) == (@bell_treat * @silence_nothing > @silence_treat * @bell_nothing)
   claim (result == 0) == (@bell_treat * @silence_nothing == @silence_treat * @bell_nothing)
