@@ -1,0 +1,46 @@
+import random
+import ./piles { Piles, Tens, Tenths }
+
+fn verdict(rings: Tens, after_bell: Tenths, after_silence: Tenths, rating: Effect) -> Verdict {
+  var rng = random.new(0)
+  Verdict { rat: Rat.deal(Piles.from_rates(rings, after_bell, after_silence), edit rng), rating }
+}
+
+fn attention_to_each(verdicts: [Verdict]) -> List<Pull?> {
+  Episode.all.map(pile => attention(pile, verdicts))
+}
+
+test "every habit fits before anyone has answered" {
+  expect fitting([]) == Habit.all
+  expect not is_explained([])
+}
+
+test "a habit is ruled out at 40 points behind, and not at 39" {
+  // The Experimenter says 0 for this bell, and the Bell Watcher from 30 to 60.
+  expect still_fits(:experimenter, [verdict(3, 8, 8, 39)])
+  expect not still_fits(:experimenter, [verdict(3, 8, 8, 40)])
+}
+
+test "misses add up over rats, and the closest habit comes first" {
+  verdicts = [verdict(3, 8, 8, 60), verdict(1, 2, 8, -60), verdict(1, 9, 1, 80)]
+  expect Habit.all.map(habit => total_miss(habit, verdicts)) == [120, 0, 40, 175, 30, 60]
+  expect fitting(verdicts) == [Habit.bell_watcher, Habit.scorekeeper]
+}
+
+test "a pile is only called heeded or ignored if all the habits that fit agree" {
+  var verdicts = [verdict(3, 8, 8, 60), verdict(1, 2, 8, -60), verdict(1, 9, 1, 80)].list()
+  expect attention_to_each(verdicts) == [:raises, :lowers, none, none]
+
+  verdicts.push(verdict(1, 9, 9, 80))
+  expect attention_to_each(verdicts) == [:raises, :lowers, :ignored, :ignored]
+}
+
+test "the same answer for every rat shows no habit" (rating: Effect) {
+  verdicts = [verdict(3, 8, 8, rating), verdict(3, 9, 7, rating), verdict(2, 9, 9, rating)]
+  expect not is_explained(verdicts)
+  expect attention_to_each(verdicts) == [none, none, none, none]
+}
+
+test "answers that are far from every habit show none" {
+  expect not is_explained([verdict(3, 8, 8, -40), verdict(1, 2, 8, 100), verdict(3, 9, 1, -20)])
+}
