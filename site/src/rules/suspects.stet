@@ -8,7 +8,7 @@ import ./rat { Rat }
 pub const slack = 40
 
 // If even the closest habit misses by more than this for each rat, it isn't a fair description.
-const worst_fair_miss = 20
+const worst_fair_miss = 18
 
 pub data Verdict { rat: Rat, rating: Effect }
 pub Verdict is Json

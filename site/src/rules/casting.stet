@@ -1,0 +1,84 @@
+// Chooses each rat of a session: two openers, and then rats that tell habits apart.
+import random
+import ./habits { Habit }
+import ./piles { Piles, Tenths, all_piles }
+import ./rat { Rat }
+import ./suspects { Verdict }
+
+pub type Seed = Int where 0 <= it < 1_000_000
+
+pub const opener_count = 2
+
+// A wider gap than this settles a pair no better. Without the limit, only extreme bells would win.
+const decisive_gap = 50
+
+// The openers are a generous bell that's useless and a stingy one that works, in either order.
+pub fn useless_turn(seed: Seed) -> Int { seed % opener_count }
+pub fn stingy_turn(seed: Seed) -> Int { 1 - useless_turn(seed) }
+
+// The same seed and answers always give the same rat, so those are all that a link has to hold.
+pub fn next_rat(seed: Seed, verdicts: [Verdict]) -> Rat {
+  claim if verdicts.size == useless_turn(seed) { result.piles.is_generous_but_useless() }
+  claim if verdicts.size == stingy_turn(seed) {
+    result.piles.bell_rate() <= 50 and result.piles.effect() >= 30
+  }
+
+  claim if verdicts.size >= opener_count { is_most_telling(result.piles, verdicts) }
+
+  var rng = random.stream(seed, verdicts.size)
+  piles = if verdicts.size == useless_turn(seed) {
+    rate = Tenths(rng.between(7, 9))
+    Piles.from_rates(3, rate, rate)
+  } else if verdicts.size == stingy_turn(seed) {
+    Piles.from_rates(1, rng.between(4, 5), 1)
+  } else {
+    most_telling(verdicts, edit rng)
+  }
+
+  Rat.deal(piles, edit rng)
+}
+
+// These are the habits that still fit. If only one does, it has to face its nearest rival.
+pub fn contenders(verdicts: [Verdict]) -> List<Habit> {
+  claim every habit: Habit {
+    if suspects.still_fits(habit, verdicts) { result.has(habit) }
+  }
+
+  claim result.size >= 2
+
+  fitting = suspects.fitting(verdicts)
+  if fitting.size >= 2 { return fitting }
+  fitting + suspects.ranked(verdicts).filter(habit => not fitting.has(habit))[..1]
+}
+
+// Adds up how far apart each pair of habits would rate these piles.
+pub fn separation(piles: Piles, habits: [Habit]) -> Int {
+  habits.sum(one => habits.sum(other => {
+    min(one.band(piles).gap(other.band(piles)), decisive_gap)
+  })) / 2
+}
+
+// No two rats have the same effect, or a good judge would get one useless bell after another.
+fn candidates(verdicts: [Verdict]) -> List<Piles> {
+  all_piles().filter(piles => verdicts.all(verdict => verdict.rat.piles.effect() != piles.effect()))
+}
+
+// The effect is new to this player, and no other candidate would separate the contenders more.
+pub spec fn is_most_telling(piles: Piles, verdicts: [Verdict]) -> Bool {
+  habits = contenders(verdicts)
+  is_new = every verdict in verdicts { verdict.rat.piles.effect() != piles.effect() }
+  is_new and every other in candidates(verdicts) {
+    separation(other, habits) <= separation(piles, habits)
+  }
+}
+
+fn most_telling(verdicts: [Verdict], edit rng: random.Rng) -> Piles {
+  claim is_most_telling(result, verdicts)
+
+  habits = contenders(verdicts)
+  var shuffled = candidates(verdicts)
+
+  // The shuffle breaks ties, so that two people with one habit meet different rats.
+  rng.shuffle(edit shuffled)
+  shuffled.max_by(piles => separation(piles, habits)) else panic("every effect has been seen")
+}
