@@ -1,0 +1,101 @@
+// One sitting: watch a rat, rate its bell, see its piles, and go on to the next.
+import json { Json }
+import ./casting { Seed, next_rat, useless_turn }
+import ./piles { Effect, episodes_per_rat }
+import ./rat { Rat }
+import ./suspects { Verdict }
+
+pub const rats_per_session = 6
+
+pub type Seen = Int where 0 <= it <= episodes_per_rat
+pub type Stage = watching(rat: Rat, seen: Seen) | reviewing | finished
+
+pub type Session {
+  pub readonly seed: Seed,
+  pub readonly verdicts: List<Verdict>,
+  pub readonly stage: Stage,
+}
+  claim match @stage {
+    :watching(_, _) => @verdicts.size < rats_per_session
+    :reviewing => 1 <= @verdicts.size <= rats_per_session
+    :finished => @verdicts.size == rats_per_session
+  }
+  // Nobody gets past the openers without having judged a bell that's generous but useless.
+  claim if @verdicts.size > useless_turn(@seed) {
+    @verdicts[useless_turn(@seed)].rat.piles.is_generous_but_useless()
+  }
+  claim if @stage is :watching(rat, _) and @verdicts.size == useless_turn(@seed) {
+    rat.piles.is_generous_but_useless()
+  }
+
+pub Stage is Json
+pub Session is Json
+
+pub fn Session.new(seed: Seed) -> Session {
+  claim result.seed == seed and result.verdicts.is_empty() and result.stage is :watching(_, 0)
+
+  Session { seed, verdicts: [], stage: :watching(next_rat(seed, []), 0) }
+}
+
+// The number of the rat that's being watched or reviewed, counting from 0.
+pub fn Session.turn(self) -> Int {
+  if @stage is :watching(_, _) { @verdicts.size } else { @verdicts.size - 1 }
+}
+
+// Notes that one more episode has been shown.
+pub fn Session.see_episode(edit self) {
+  claim @seed == old @seed and @verdicts == old @verdicts
+  claim match old @stage {
+    :watching(rat, seen) if seen < episodes_per_rat => @stage == :watching(rat, seen + 1)
+    else => @stage == old @stage
+  }
+
+  if @stage is :watching(rat, seen) and seen < episodes_per_rat {
+    @stage = :watching(rat, seen + 1)
+  }
+}
+
+// A rating only counts once, for the rat that was watched, and after every one of its episodes.
+pub fn Session.rate(edit self, rating: Effect) {
+  claim match old @stage {
+    :watching(rat, seen) if seen == episodes_per_rat =>
+      @verdicts == old @verdicts + [Verdict { rat, rating }] and @stage is :reviewing
+    else => identical(self, old self)
+  }
+
+  if @stage is :watching(rat, seen) and seen == episodes_per_rat {
+    @verdicts.push(Verdict { rat, rating })
+    @stage = :reviewing
+  }
+}
+
+// Leaves a rat's piles, for the next rat or else the report.
+pub fn Session.move_on(edit self) {
+  claim @seed == old @seed and @verdicts == old @verdicts
+  claim if old @stage is not :reviewing { identical(self, old self) }
+  claim if old @stage is :reviewing {
+    match @stage {
+      :watching(rat, seen) => seen == 0
+        and (@verdicts.size < casting.opener_count or casting.is_most_telling(rat.piles, @verdicts))
+      :reviewing => false
+      :finished => true
+    }
+  }
+
+  if @stage is not :reviewing { return }
+  @stage = if @verdicts.size == rats_per_session {
+    :finished
+  } else {
+    :watching(next_rat(@seed, @verdicts), 0)
+  }
+}
+
+// Said plainly, in the counts of episodes: a finished session has a bell that made no difference.
+pub proof fn has_a_useless_bell(session: Session) {
+  claim if session.stage is :finished {
+    any verdict in session.verdicts {
+      piles = verdict.rat.piles
+      piles.bell_treat * piles.silences() == piles.silence_treat * piles.rings()
+    }
+  }
+}
