@@ -18,6 +18,15 @@ html, body { background: var(--paper); }
 h1, h2, h3 { font-family: var(--font-heading); font-weight: 700; line-height: 1.12; }
 h1 { font-size: clamp(1.7rem, 1rem + 2.2vw, 2.6rem); }
 
+.lead { font-size: 1.15rem; }
+.eyebrow { color: var(--truth); font-size: 0.8rem; font-weight: 700; letter-spacing: 0.09em; text-transform: uppercase; }
+.portrait { display: block; width: 100%; }
+button.large { height: auto; padding: 0.75rem 1.4rem; font-size: 1.1rem; }
+
+.panel { display: flex; flex-direction: column; align-items: flex-start; gap: 1rem; }
+.panel > * { margin: 0; }
+.panel > .eyebrow { margin-bottom: -0.6rem; }
+
 /* A picture, with the words and controls that go with it alongside. */
 .bench {
   display: grid;

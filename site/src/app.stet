@@ -1,8 +1,32 @@
-import ./art/scene { Pose, Scene }
+import ./art/cast { Character, Portrait }
+import ./art/props { Bell }
+import ./screens/watch { Watch }
+import ./sitting
 
 view Page() {
-  <main class="bench">
-    <div class="exhibit"><Scene character={:pip} pose={Pose { rings: true, is_fed: true }}/></div>
-    <h1>"Does the bell work?"</h1>
-  </main>
+  <div class="page">
+    <header class="masthead">
+      <p class="name">
+        <svg viewBox="-46 -4 92 92" aria-hidden="true"><Bell color="#e8764a"/></svg>
+        "Does the Bell Work?"
+      </p>
+      <Progress turn={sitting.session.turn()}/>
+    </header>
+    <main>
+      if sitting.session.stage is :watching(_, seen) {
+        <Watch turn={sitting.session.turn()} seen={seen}/>
+      }
+    </main>
+  </div>
+}
+
+view Progress(turn: Int) {
+  <ol class="progress" aria-label="The rats">
+    for i, character in Character.all key i {
+      <li class.waiting={i > turn} aria-current={if i == turn { "step" } else { "false" }}>
+        <Portrait character={character}/>
+        <span class="sr-only">{character.title}</span>
+      </li>
+    }
+  </ol>
 }

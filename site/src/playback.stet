@@ -1,0 +1,82 @@
+// Plays a rat's episodes a beat at a time. A pause keeps its beat, so none is shown twice or lost.
+import ./art/scene { Pose }
+import ./rules/piles { Episode }
+import ./sitting
+
+pub table Pace | title: Str | percent: Int {
+  slow         | "Slow"     | 170
+  brisk        | "Brisk"    | 100
+  fast         | "Fast"     | 65
+}
+
+type Beat = rest | action(Episode) | outcome(Episode)
+type Mode = unstarted | playing | stepping | paused
+
+pub var pace = Pace.brisk
+var beat = Beat.rest
+var mode = Mode.unstarted
+
+live upcoming: Episode? = match sitting.session.stage {
+  :watching(rat, seen) => rat.episodes.get(seen)
+  else => none
+}
+
+pub live has_started = @mode != :unstarted
+pub live is_playing = @mode == :playing
+pub live is_over = @beat == :rest and @upcoming is none
+pub live on_show: Episode? = if @beat is :outcome(episode) { episode } else { none }
+
+pub live pose = match @beat {
+  :rest => Pose {}
+  :action(episode) => Pose { rings: episode.has_bell }
+  :outcome(episode) => Pose { rings: episode.has_bell, is_fed: episode.has_treat }
+}
+
+pub fn set_pace(chosen: Pace) { @pace = chosen }
+pub fn play() { @mode = :playing }
+
+pub fn pause() {
+  if @has_started { @mode = :paused }
+}
+
+// Plays on to the next outcome, and holds it there.
+pub fn step() {
+  if @beat is :outcome(_) { advance() }
+  @mode = :stepping
+}
+
+// A treat stays for just as long as an empty dish, and a ring for as long as a silence.
+table length(of: Beat) -> Duration {
+  :rest       => 160ms
+  :action(_)  => 300ms
+  :outcome(_) => 490ms
+}
+
+fn advance() {
+  match @beat {
+    :rest => if @upcoming is some(episode) { @beat = :action(episode) }
+    :action(episode) => {
+      @beat = :outcome(episode)
+      sitting.see_episode()
+      if @mode == :stepping { @mode = :paused }
+    }
+    :outcome(_) => @beat = :rest
+  }
+}
+
+task keep_time {
+  run while (@mode is :playing | :stepping) and not @is_over
+
+  loop {
+    await sleep(length(@beat) * @pace.percent / 100)
+    advance()
+  }
+}
+
+// An episode that plays in a hidden tab hasn't been shown to anyone.
+task pause_when_hidden {
+  loop {
+    await Window.wait_for(["visibilitychange"])
+    if not Window.is_visible() { pause() }
+  }
+}

@@ -1,0 +1,81 @@
+// The screen on which a rat is introduced and watched.
+import icons { Icon }
+import ../art/cast { Character, character_for }
+import ../art/scene { Scene }
+import ../playback { Pace }
+import ../rules/piles { episodes_per_rat }
+import ../rules/session { rats_per_session }
+
+pub view Watch(turn: Int, seen: Int) {
+  live character = character_for(turn)
+
+  <div class="bench">
+    <div>
+      <div class="exhibit"><Scene character={@character} pose={playback.pose}/></div>
+      <Deck seen={seen}/>
+    </div>
+    <section class="panel">
+      <p class="eyebrow">"Rat {turn + 1} of {rats_per_session}"</p>
+      if playback.has_started {
+        <Controls character={@character} seen={seen}/>
+      } else {
+        <Introduction character={@character}/>
+      }
+    </section>
+  </div>
+}
+
+// Each episode goes onto the deck face down, so there's nothing to count afterward.
+view Deck(seen: Int) {
+  <svg class="deck" viewBox="0 0 640 22" aria-hidden="true">
+    for card in 0..episodes_per_rat {
+      <rect class.dealt={card < seen} x={2 + 16 * card} y="2" width="12" height="18" rx="2.5"/>
+    }
+  </svg>
+}
+
+view Introduction(character: Character) {
+  <h1>"Does the bell work?"</h1>
+  <p class="lead">
+    "{character.title} sometimes rings the bell. A treat sometimes drops. Watch "
+    "{episodes_per_rat} quick episodes, then say whether ringing helps, hurts or does nothing."
+  </p>
+  <p class="muted">
+    "Don't count: go by your impression. Six rats and five minutes from now, you'll see which "
+    "evidence you've been ignoring."
+  </p>
+  <button class="primary large" autofocus on.click={start()}>
+    <Icon name={icons.play}/>
+    "Watch {character.title}"
+  </button>
+}
+
+// On a phone, the button may have been scrolled to, with the box out of sight above it.
+fn start() {
+  Window.scroll("html", 0, 0)
+  playback.play()
+}
+
+view Controls(character: Character, seen: Int) {
+  <h1>"Watch {character.title}"</h1>
+  <p class="lead counter">"{seen} of {episodes_per_rat} episodes seen"</p>
+  <p class="sr-only" role="status">{playback.on_show?.label else ""}</p>
+  <div class="row">
+    <button
+      class="primary toggle"
+      autofocus
+      on.click={if playback.is_playing { playback.pause() } else { playback.play() }}
+    >
+      <Icon name={if playback.is_playing { icons.pause } else { icons.play }}/>
+      if playback.is_playing { "Pause" } else { "Resume" }
+    </button>
+    <button on.click={playback.step()}><Icon name={icons.step_forward}/>"Step"</button>
+  </div>
+  <div class="segmented" role="group" aria-label="Pace">
+    for pace in Pace.all {
+      <button aria-pressed={pace == playback.pace} on.click={playback.set_pace(pace)}>
+        {pace.title}
+      </button>
+    }
+  </div>
+}

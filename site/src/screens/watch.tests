@@ -1,0 +1,79 @@
+import test_tabs { css, open_tab, wait }
+import ../player { note_episodes }
+
+with test_tabs
+
+test "nothing plays until it's asked to" {
+  tab = open_tab("/")
+  wait(10s)
+  expect tab.count(css(".caption")) == 0 and tab.count(css(".dealt")) == 0
+}
+
+test "the first rat shows 40 episodes, with treats as likely after silence as after a ring" {
+  tab = open_tab("/")
+  tab.click("Watch Pip")
+  var noted = List<Text>()
+  note_episodes(tab, 40s, edit noted)
+  expect noted.size == 40 and tab.count(css(".dealt")) == 40
+  expect noted.count(it => it.starts_with("Bell")) == 30
+  expect noted.count(it => it == "Bell Treat") == 3 * noted.count(it => it == "Silence Treat")
+}
+
+test "the drawing does what its captions say" {
+  tab = open_tab("/")
+  tab.click("Watch Pip")
+  for _ in 0..40 {
+    tab.click("Step")
+    wait(1s)
+    captions = tab.texts(css(".caption"))
+    expect (tab.count(css(".peal")) == 1) == (captions[0] == "Bell")
+    expect (tab.count(css(".treat")) == 1) == (captions[1] == "Treat")
+  }
+}
+
+test "pausing at any moment neither repeats an episode nor drops one" {
+  tab = open_tab("/")
+  tab.click("Watch Pip")
+  var noted = List<Text>()
+  for round in 0..12 {
+    note_episodes(tab, 600ms + 150ms * round, edit noted)
+    tab.click("Pause")
+    note_episodes(tab, 1s, edit noted)
+    expect tab.is_visible("{noted.size} of 40 episodes seen")
+    tab.click("Resume")
+  }
+
+  note_episodes(tab, 30s, edit noted)
+  expect noted.size == 40
+}
+
+test "Step plays one episode and holds it, even if it's pressed twice" {
+  tab = open_tab("/")
+  tab.click("Watch Pip")
+  tab.double_click("Step")
+  wait(10s)
+  expect tab.is_visible("1 of 40 episodes seen") and tab.count(css(".caption")) == 2
+  tab.click("Step")
+  wait(10s)
+  expect tab.is_visible("2 of 40 episodes seen") and tab.is_visible("Resume")
+}
+
+test "a hidden tab pauses, and stays paused when it comes back" {
+  tab = open_tab("/")
+  tab.click("Watch Pip")
+  wait(2s)
+  tab.hide()
+  wait(1m)
+  tab.show()
+  wait(5s)
+  expect tab.is_visible("2 of 40 episodes seen") and tab.is_visible("Resume")
+}
+
+test "the pace sets how many episodes play in ten seconds" {
+  (pace, count) = each(("Slow", 6), ("Brisk", 11), ("Fast", 16))
+  tab = open_tab("/")
+  tab.click("Watch Pip")
+  tab.click(pace)
+  wait(10s)
+  expect tab.count(css(".dealt")) == count
+}

@@ -1,0 +1,10 @@
+// Holds the session that's being played.
+import ./rules/casting { Seed }
+import ./rules/session { Session }
+
+pub var session = Session(first_seed())
+
+// Someone new meets the useless bell first, before any piles have put them on their guard.
+fn first_seed() -> Seed { 2 * Random.below(500_000) }
+
+pub fn see_episode() { @session.see_episode() }
