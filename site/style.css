@@ -9,6 +9,7 @@
   --paper: light-dark(#f8f2e7, #171a1a);
   --sheet: light-dark(#fffdf8, #212626);
   --rule: light-dark(#e2d8c6, #394141);
+  --secondary: light-dark(#ede4d3, #2d3434);
   --you: light-dark(#a3327f, #f08fd0);
   --truth: light-dark(#11686a, #6fd3cd);
 }
@@ -26,6 +27,14 @@ button.large { height: auto; padding: 0.75rem 1.4rem; font-size: 1.1rem; }
 .panel { display: flex; flex-direction: column; align-items: flex-start; gap: 1rem; }
 .panel > * { margin: 0; }
 .panel > .eyebrow { margin-bottom: -0.6rem; }
+
+/* The player's rating and the truth keep their colors everywhere. */
+.you { color: var(--you); }
+.truth { color: var(--truth); }
+
+.figures { display: flex; gap: 2.5rem; }
+.figures dt { color: inherit; font-size: 0.9rem; font-weight: 600; }
+.figures dd { margin: 0; font: 700 2.8rem/1.05 var(--font-heading); }
 
 /* A picture, with the words and controls that go with it alongside. */
 .bench {

@@ -1,5 +1,6 @@
 import ./art/cast { Character, Portrait }
 import ./art/props { Bell }
+import ./screens/review { Review }
 import ./screens/watch { Watch }
 import ./sitting
 
@@ -13,8 +14,9 @@ view Page() {
       <Progress turn={sitting.session.turn()}/>
     </header>
     <main>
-      if sitting.session.stage is :watching(_, seen) {
-        <Watch turn={sitting.session.turn()} seen={seen}/>
+      match sitting.session.stage {
+        :watching(_, seen) => <Watch turn={sitting.session.turn()} seen={seen}/>
+        :reviewing | :finished => <Review verdicts={sitting.session.verdicts}/>
       }
     </main>
   </div>

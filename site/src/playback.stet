@@ -64,6 +64,12 @@ fn advance() {
   }
 }
 
+task rewind_for_each_rat {
+  restart on sitting.session.seed, sitting.session.verdicts.size
+
+  (@beat, @mode) = (:rest, :unstarted)
+}
+
 task keep_time {
   run while (@mode is :playing | :stepping) and not @is_over
 

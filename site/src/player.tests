@@ -11,3 +11,46 @@ pub fn note_episodes(tab: BrowserTab, time: Duration, edit noted: List<Text>) {
     was_showing = captions.size == 2
   }
 }
+
+// The count of each kind of episode, as a careful player would keep it from the captions.
+pub data Tally { bell_treat: Int, bell_nothing: Int, silence_treat: Int, silence_nothing: Int }
+
+pub fn Tally.rings(self) -> Int { @bell_treat + @bell_nothing }
+pub fn Tally.silences(self) -> Int { @silence_treat + @silence_nothing }
+pub fn Tally.bell_rate(self) -> Int { 100 * @bell_treat / @rings() }
+pub fn Tally.silence_rate(self) -> Int { 100 * @silence_treat / @silences() }
+pub fn Tally.effect(self) -> Int { @bell_rate() - @silence_rate() }
+
+pub fn tally(noted: [Text]) -> Tally {
+  Tally {
+    bell_treat: noted.count(it => it == "Bell Treat"),
+    bell_nothing: noted.count(it => it == "Bell Nothing"),
+    silence_treat: noted.count(it => it == "Silence Treat"),
+    silence_nothing: noted.count(it => it == "Silence Nothing"),
+  }
+}
+
+// Watches the rat that's waiting, and returns its episodes' captions.
+pub fn watch_rat(tab: BrowserTab) -> List<Text> {
+  var noted = List<Text>()
+  tab.click(css("button.primary"))
+  note_episodes(tab, 39s, edit noted)
+  noted
+}
+
+pub fn skip_rat(tab: BrowserTab) {
+  tab.click(css("button.primary"))
+  wait(39s)
+}
+
+// Gives a rating, and waits for the answer.
+pub fn rate(tab: BrowserTab, rating: Int) {
+  tab.type(css("#rating"), "{rating}")
+  tab.click("Lock it in")
+  wait(3s)
+}
+
+// Reads a number as the page writes it, with a real minus sign.
+pub fn number(text: Str) -> Int {
+  text.replace("−", "-").to_int() else panic("not a number: {text}")
+}

@@ -1,5 +1,6 @@
 // Holds the session that's being played.
 import ./rules/casting { Seed }
+import ./rules/piles { Effect }
 import ./rules/session { Session }
 
 pub var session = Session(first_seed())
@@ -8,3 +9,13 @@ pub var session = Session(first_seed())
 fn first_seed() -> Seed { 2 * Random.below(500_000) }
 
 pub fn see_episode() { @session.see_episode() }
+
+pub fn rate(rating: Effect) {
+  @session.rate(rating)
+  Window.scroll("html", 0, 0)
+}
+
+pub fn move_on() {
+  @session.move_on()
+  Window.scroll("html", 0, 0)
+}

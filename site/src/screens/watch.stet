@@ -5,6 +5,8 @@ import ../art/scene { Scene }
 import ../playback { Pace }
 import ../rules/piles { episodes_per_rat }
 import ../rules/session { rats_per_session }
+import ../sitting
+import ./rating { Rating }
 
 pub view Watch(turn: Int, seen: Int) {
   live character = character_for(turn)
@@ -16,10 +18,20 @@ pub view Watch(turn: Int, seen: Int) {
     </div>
     <section class="panel">
       <p class="eyebrow">"Rat {turn + 1} of {rats_per_session}"</p>
-      if playback.has_started {
+      if playback.is_over {
+        <Rating character={@character} on.rate={sitting.rate(value)}/>
+      } else if playback.has_started {
         <Controls character={@character} seen={seen}/>
       } else {
-        <Introduction character={@character}/>
+        if turn == 0 {
+          <Welcome character={@character}/>
+        } else {
+          <Introduction character={@character}/>
+        }
+        <button class="primary large" autofocus on.click={start()}>
+          <Icon name={icons.play}/>
+          "Watch {@character.title}"
+        </button>
       }
     </section>
   </div>
@@ -34,8 +46,8 @@ view Deck(seen: Int) {
   </svg>
 }
 
-view Introduction(character: Character) {
-  <h1>"Does the bell work?"</h1>
+view Welcome(character: Character) {
+  <h1>"Cause, or coincidence?"</h1>
   <p class="lead">
     "{character.title} sometimes rings the bell. A treat sometimes drops. Watch "
     "{episodes_per_rat} quick episodes, then say whether ringing helps, hurts or does nothing."
@@ -44,10 +56,13 @@ view Introduction(character: Character) {
     "Don't count: go by your impression. Six rats and five minutes from now, you'll see which "
     "evidence you've been ignoring."
   </p>
-  <button class="primary large" autofocus on.click={start()}>
-    <Icon name={icons.play}/>
-    "Watch {character.title}"
-  </button>
+}
+
+view Introduction(character: Character) {
+  <h1>"Meet {character.title}"</h1>
+  <p class="lead">
+    "A new rat has a new bell. It may help, it may hurt, or it may do nothing at all."
+  </p>
 }
 
 // On a phone, the button may have been scrolled to, with the box out of sight above it.

@@ -1,0 +1,33 @@
+// The sentences that depend on numbers.
+import ./rules/piles { Effect, Piles }
+
+pub fn signed(points: Int) -> Text {
+  if points > 0 { "+{points}" } else if points < 0 { "−{-points}" } else { "0" }
+}
+
+// Says what a place on the rating scale means.
+pub table meaning(rating: Effect) -> Str {
+  -100..=-61 => "Ringing makes a treat far less likely"
+  -60..=-21  => "Ringing makes a treat less likely"
+  -20..=-1   => "Ringing makes a treat a little less likely"
+  0          => "Ringing makes no difference"
+  1..=20     => "Ringing makes a treat a little more likely"
+  21..=60    => "Ringing makes a treat more likely"
+  61..=100   => "Ringing makes a treat far more likely"
+}
+
+pub fn finding(effect: Effect) -> Str {
+  if effect > 0 { "helps" } else if effect < 0 { "hurts" } else { "does nothing" }
+}
+
+// Compares a rating with the truth.
+pub fn appraisal(rating: Effect, piles: Piles) -> Text {
+  error = rating - piles.effect()
+  if error == 0 { return "You got it exactly." }
+  if error.abs() <= 10 { return "You were close: just {error.abs()} points out." }
+  if error < 0 { return "You rated it {-error} points too low." }
+
+  too_high = "You rated it {error} points too high."
+  if not piles.is_generous_but_useless() { return too_high }
+  "{too_high} With treats this common, rings and treats keep meeting by chance."
+}

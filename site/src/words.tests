@@ -1,0 +1,16 @@
+expect [signed(40), signed(0), signed(-5)] == ["+40", "0", "−5"]
+expect [finding(10), finding(0), finding(-10)] == ["helps", "does nothing", "hurts"]
+
+test "the scale's words point the same way as its number" (rating: Effect) {
+  expect meaning(rating).contains("more") == (rating > 0)
+  expect meaning(rating).contains("less") == (rating < 0)
+}
+
+test "an appraisal says how far out a rating was, and which way" {
+  harmful = Piles.from_rates(2, 3, 6)
+  expect appraisal(-30, harmful) == "You got it exactly."
+  expect appraisal(-40, harmful) == "You were close: just 10 points out."
+  expect appraisal(-45, harmful) == "You rated it 15 points too low."
+  expect appraisal(20, harmful) == "You rated it 50 points too high."
+  expect appraisal(20, Piles.from_rates(3, 8, 8)).ends_with("keep meeting by chance.")
+}
