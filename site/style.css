@@ -44,6 +44,14 @@ button.large { height: auto; padding: 0.75rem 1.4rem; font-size: 1.1rem; }
   align-items: center;
 }
 
+.sheet {
+  margin: 0;
+  padding: clamp(0.8rem, 2.2vw, 1.5rem);
+  border: 1px solid var(--rule);
+  border-radius: 18px;
+  background: var(--sheet);
+}
+
 .exhibit {
   overflow: hidden;
   border-radius: 18px;

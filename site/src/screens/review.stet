@@ -1,19 +1,49 @@
-// The screen that compares a rating with the truth.
+// The screen on which a rat's episodes sort themselves, and a rating meets the truth.
 import icons { Icon }
 import ../art/cast { character_for }
+import ../charts/sorting { Sorting }
 import ../rules/session { rats_per_session }
 import ../rules/suspects { Verdict }
 import ../sitting
 import ../words
 
 pub view Review(verdicts: List<Verdict>) {
+  var is_sorted = false
+  var is_revealed = false
+
+  // The answer waits for the cards, so a double click on the rating's button can't skip it either.
+  task sort_cards {
+    await sleep(1300ms)
+    @is_sorted = true
+    await sleep(1200ms)
+    @is_revealed = true
+  }
+
   turn = verdicts.size - 1
   verdict = verdicts.last() else return
 
-  <section class="panel">
-    <p class="eyebrow">"Rat {turn + 1} of {rats_per_session}"</p>
-    <Outcome turn={turn} verdict={verdict}/>
-  </section>
+  <div class="bench">
+    <figure class="sheet">
+      <Sorting rat={verdict.rat} is_sorted={@is_sorted}/>
+      <figcaption class.unready={not @is_revealed}>
+        <div class="segmented" role="group" aria-label="Arrange the cards">
+          <button aria-pressed={not @is_sorted} on.click={@is_sorted = false}>
+            "As you saw them"
+          </button>
+          <button aria-pressed={@is_sorted} on.click={@is_sorted = true}>"In piles"</button>
+        </div>
+        <span class.unready={not @is_sorted}>"Each yellow bar is the chance of a treat."</span>
+      </figcaption>
+    </figure>
+    <section class="panel">
+      <p class="eyebrow">"Rat {turn + 1} of {rats_per_session}"</p>
+      if @is_revealed {
+        <Outcome turn={turn} verdict={verdict}/>
+      } else {
+        <h1>"Sorting what you saw…"</h1>
+      }
+    </section>
+  </div>
 }
 
 view Outcome(turn: Int, verdict: Verdict) {

@@ -1,4 +1,4 @@
-import test_tabs { css, open_tab, wait }
+import test_tabs { BrowserTab, css, open_tab, wait }
 import ../player { number, rate, skip_rat, tally, watch_rat }
 
 with test_tabs
@@ -13,6 +13,16 @@ test "each rat's figures come from the episodes that were on the screen" {
       "A treat followed {seen.bell_treat} of {seen.rings()} rings ({seen.bell_rate()}%), and "
         + "{seen.silence_treat} of {seen.silences()} silences ({seen.silence_rate()}%).",
     ]
+    expect tab.texts(css(".pile-label")) == [
+      "Bell, treat: {seen.bell_treat}",
+      "Bell, nothing: {seen.bell_nothing}",
+      "Silence, treat: {seen.silence_treat}",
+      "Silence, nothing: {seen.silence_nothing}",
+    ]
+    expect tab.texts(css(".rate")) == ["{seen.bell_rate()}%", "{seen.silence_rate()}%"]
+    expect tab.attribute(css(".rate:first-child rect"), "width")
+      == "{seen.bell_rate() / 10 * 58 - 6}"
+    expect tab.texts(css(".difference")).map(number) == [seen.effect()].filter(it => it != 0)
     tab.click(if turn < 5 { "Next rat" } else { "See your report" })
   }
 }
@@ -23,4 +33,47 @@ test "the first bell is shown up as useless" {
   rate(tab, 55)
   expect tab.is_visible("Pip's bell does nothing.")
   expect tab.has_text(css(".appraisal"), "You rated it 55 points too high.")
+}
+
+// Reads each card's kind and position, in the order that they're drawn.
+fn cards(tab: BrowserTab) -> List<(Text, Int, Int)> {
+  List.filled_by(tab.count(css(".episode")), index => {
+    card = css(".sorting > :nth-child({index + 2})")
+    kind = (tab.attribute(card, "class") else "").replace("episode ", "")
+    style = tab.attribute(card, "style") else ""
+    numbers =
+      style.replace("px", " ").replace(":", " ").words().list().filter_map(it => it.to_int())
+    (kind, numbers[0], numbers[1])
+  })
+}
+
+test "the cards come up in the order that they were seen, and then go into four piles" {
+  tab = open_tab("/")
+  noted = watch_rat(tab)
+  tab.click("Lock it in")
+  in_reading_order = cards(tab).sorted_by(((_, x, y)) => (y, x)).map(card => card.0)
+  expect in_reading_order == noted.map(it => it.lower_ascii().replace(" ", "_"))
+  expect not tab.is_visible(css(".notes"))
+
+  wait(3s)
+  expect tab.is_visible(css(".notes"))
+  sorted = cards(tab)
+  for (kind, x, y) in sorted {
+    for (other, other_x, other_y) in sorted {
+      if kind.starts_with("bell") and other.starts_with("silence") { expect y < other_y }
+      if other == kind.replace("treat", "nothing") and other != kind { expect x < other_x }
+    }
+  }
+
+  tab.click("As you saw them")
+  expect cards(tab).sorted_by(((_, x, y)) => (y, x)).map(card => card.0) == in_reading_order
+}
+
+test "a double click on the rating's button neither rates twice nor skips the piles" {
+  tab = open_tab("/")
+  skip_rat(tab)
+  tab.double_click("Lock it in")
+  expect not tab.is_visible("Next rat")
+  wait(3s)
+  expect tab.is_visible("Rat 1 of 6") and tab.is_focused("Next rat")
 }
