@@ -15,7 +15,7 @@ view Page() {
     </header>
     <main>
       match sitting.session.stage {
-        :watching(_, seen) => <Watch turn={sitting.session.turn()} seen={seen}/>
+        :watching(_, seen) => <Watch earlier={sitting.session.verdicts} seen={seen}/>
         :reviewing | :finished => <Review verdicts={sitting.session.verdicts}/>
       }
     </main>

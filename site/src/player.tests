@@ -54,3 +54,11 @@ pub fn rate(tab: BrowserTab, rating: Int) {
 pub fn number(text: Str) -> Int {
   text.replace("−", "-").to_int() else panic("not a number: {text}")
 }
+
+// Watches a rat, rates it from its tally, and moves on.
+pub fn play_rat(tab: BrowserTab, judge: fn(Tally) -> Int) -> Tally {
+  seen = tally(watch_rat(tab))
+  rate(tab, judge(seen))
+  tab.click(css("button.primary"))
+  seen
+}

@@ -1,5 +1,7 @@
 // The sentences that depend on numbers.
+import ./rules/casting
 import ./rules/piles { Effect, Piles }
+import ./rules/suspects { Verdict }
 
 pub fn signed(points: Int) -> Text {
   if points > 0 { "+{points}" } else if points < 0 { "−{-points}" } else { "0" }
@@ -30,4 +32,17 @@ pub fn appraisal(rating: Effect, piles: Piles) -> Text {
   too_high = "You rated it {error} points too high."
   if not piles.is_generous_but_useless() { return too_high }
   "{too_high} With treats this common, rings and treats keep meeting by chance."
+}
+
+// Joins items as in "a, b or c".
+pub fn listed(items: [Text], last_word: Str) -> Text {
+  if items.size < 2 { return items.join("") }
+  "{items[..items.size - 1].join(", ")} {last_word} {items[items.size - 1]}"
+}
+
+// Says why a later rat was picked, given the answers before it.
+pub fn purpose(earlier: [Verdict]) -> Text {
+  titles = casting.contenders(earlier).map(habit => "{habit.title}")
+  if suspects.fitting(earlier).size == 1 { return "to test {titles[0]} against {titles[1]}" }
+  "to tell {listed(titles, "and")} apart"
 }

@@ -14,3 +14,6 @@ test "an appraisal says how far out a rating was, and which way" {
   expect appraisal(20, harmful) == "You rated it 50 points too high."
   expect appraisal(20, Piles.from_rates(3, 8, 8)).ends_with("keep meeting by chance.")
 }
+
+expect listed(["a"], "or") == "a"
+expect listed(["a", "b", "c"], "or") == "a, b or c"

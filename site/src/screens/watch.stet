@@ -3,13 +3,18 @@ import icons { Icon }
 import ../art/cast { Character, character_for }
 import ../art/scene { Scene }
 import ../playback { Pace }
+import ../rules/casting { opener_count }
+import ../rules/habits { Habit }
 import ../rules/piles { episodes_per_rat }
 import ../rules/session { rats_per_session }
+import ../rules/suspects { Verdict }
 import ../sitting
+import ../words
 import ./rating { Rating }
 
-pub view Watch(turn: Int, seen: Int) {
-  live character = character_for(turn)
+pub view Watch(earlier: List<Verdict>, seen: Int) {
+  live turn = earlier.size
+  live character = character_for(@turn)
 
   <div class="bench">
     <div>
@@ -17,16 +22,16 @@ pub view Watch(turn: Int, seen: Int) {
       <Deck seen={seen}/>
     </div>
     <section class="panel">
-      <p class="eyebrow">"Rat {turn + 1} of {rats_per_session}"</p>
+      <p class="eyebrow">"Rat {@turn + 1} of {rats_per_session}"</p>
       if playback.is_over {
         <Rating character={@character} on.rate={sitting.rate(value)}/>
       } else if playback.has_started {
         <Controls character={@character} seen={seen}/>
       } else {
-        if turn == 0 {
+        if @turn == 0 {
           <Welcome character={@character}/>
         } else {
-          <Introduction character={@character}/>
+          <Introduction character={@character} earlier={earlier}/>
         }
         <button class="primary large" autofocus on.click={start()}>
           <Icon name={icons.play}/>
@@ -58,11 +63,29 @@ view Welcome(character: Character) {
   </p>
 }
 
-view Introduction(character: Character) {
+view Introduction(character: Character, earlier: List<Verdict>) {
   <h1>"Meet {character.title}"</h1>
   <p class="lead">
     "A new rat has a new bell. It may help, it may hurt, or it may do nothing at all."
   </p>
+  if earlier.size >= opener_count {
+    <div class="suspects">
+      <p>"Which kind of judge are you? So far:"</p>
+      // These are only names, since the habits' rules would coach the answers to come.
+      <ul>
+        for habit in Habit.all {
+          <li>
+            if suspects.still_fits(habit, earlier) {
+              <b>{habit.title}</b>
+            } else {
+              <s>{habit.title}</s><span class="sr-only">" is ruled out"</span>
+            }
+          </li>
+        }
+      </ul>
+      <p class="purpose">"{character.title} was picked {words.purpose(earlier)}."</p>
+    </div>
+  }
 }
 
 // On a phone, the button may have been scrolled to, with the box out of sight above it.

@@ -1,5 +1,5 @@
 import test_tabs { css, open_tab, wait }
-import ../player { note_episodes }
+import ../player { note_episodes, play_rat }
 
 with test_tabs
 
@@ -76,4 +76,16 @@ test "the pace sets how many episodes play in ten seconds" {
   tab.click(pace)
   wait(10s)
   expect tab.count(css(".dealt")) == count
+}
+
+test "a later rat is introduced with the habits that it's there to separate" {
+  tab = open_tab("/")
+  _ = play_rat(tab, _ => 40)
+  expect tab.count(css(".suspects")) == 0
+
+  // The piles are 21, 9, 7, 3 and then 4, 6, 3, 27, so the habits miss by 0, 20, 0, 42, 37 and 45.
+  _ = play_rat(tab, _ => 10)
+  expect tab.texts(css(".suspects s")) == ["Optimist", "Experimenter"]
+  expect tab.texts(css(".purpose"))
+    == ["Otto was picked to tell Collector, Treat Tracer, Bell Watcher and Scorekeeper apart."]
 }
