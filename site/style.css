@@ -32,7 +32,7 @@ button.large { height: auto; padding: 0.75rem 1.4rem; font-size: 1.1rem; }
 .you { color: var(--you); }
 .truth { color: var(--truth); }
 
-.figures { display: flex; gap: 2.5rem; }
+.figures { display: flex; gap: 1.75rem; margin: 0; }
 .figures dt { color: inherit; font-size: 0.9rem; font-weight: 600; }
 .figures dd { margin: 0; font: 700 2.8rem/1.05 var(--font-heading); }
 

@@ -1,5 +1,6 @@
 import ./art/cast { Character, Portrait }
 import ./art/props { Bell }
+import ./report/report { Report }
 import ./screens/review { Review }
 import ./screens/watch { Watch }
 import ./sitting
@@ -16,7 +17,8 @@ view Page() {
     <main>
       match sitting.session.stage {
         :watching(_, seen) => <Watch earlier={sitting.session.verdicts} seen={seen}/>
-        :reviewing | :finished => <Review verdicts={sitting.session.verdicts}/>
+        :reviewing => <Review verdicts={sitting.session.verdicts}/>
+        :finished => <Report session={sitting.session}/>
       }
     </main>
   </div>

@@ -62,3 +62,10 @@ pub fn play_rat(tab: BrowserTab, judge: fn(Tally) -> Int) -> Tally {
   tab.click(css("button.primary"))
   seen
 }
+
+pub fn play_session(tab: BrowserTab, judge: fn(Tally) -> Int) -> List<Tally> {
+  var rats = List<Tally>()
+  for _ in 0..6 { rats.push(play_rat(tab, judge)) }
+
+  rats
+}

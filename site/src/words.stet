@@ -46,3 +46,14 @@ pub fn purpose(earlier: [Verdict]) -> Text {
   if suspects.fitting(earlier).size == 1 { return "to test {titles[0]} against {titles[1]}" }
   "to tell {listed(titles, "and")} apart"
 }
+
+// Compares the ratings of the generous, useless bell and of the stingy one that worked.
+pub fn faith(useless: Effect, working: Effect) -> Str {
+  if useless < -10 { return "You blamed a bell that did nothing at all." }
+  if useless <= 10 { return "The generous bell didn't fool you." }
+  if useless > working {
+    return "You trusted a useless bell more than one that worked."
+  }
+
+  "A useless bell earned some of your faith."
+}

@@ -17,3 +17,8 @@ test "an appraisal says how far out a rating was, and which way" {
 
 expect listed(["a"], "or") == "a"
 expect listed(["a", "b", "c"], "or") == "a, b or c"
+
+expect faith(15, 10) == "You trusted a useless bell more than one that worked."
+expect faith(15, 15) == "A useless bell earned some of your faith."
+expect faith(10, -50) == "The generous bell didn't fool you."
+expect faith(-15, 40) == "You blamed a bell that did nothing at all."

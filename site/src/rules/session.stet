@@ -37,9 +37,9 @@ pub fn Session.new(seed: Seed) -> Session {
   Session { seed, verdicts: [], stage: :watching(next_rat(seed, []), 0) }
 }
 
-// The number of the rat that's being watched or reviewed, counting from 0.
+// The number of the rat that's being watched or reviewed, counting from 0. It's 6 at the end.
 pub fn Session.turn(self) -> Int {
-  if @stage is :watching(_, _) { @verdicts.size } else { @verdicts.size - 1 }
+  if @stage is :reviewing { @verdicts.size - 1 } else { @verdicts.size }
 }
 
 // Notes that one more episode has been shown.

@@ -1,6 +1,7 @@
 // The screen on which a rat's episodes sort themselves, and a rating meets the truth.
 import icons { Icon }
 import ../art/cast { character_for }
+import ../charts/figures { Figures }
 import ../charts/sorting { Sorting }
 import ../rules/session { rats_per_session }
 import ../rules/suspects { Verdict }
@@ -54,10 +55,7 @@ view Outcome(turn: Int, verdict: Verdict) {
     "A treat followed {piles.bell_treat} of {piles.rings()} rings ({piles.bell_rate()}%), and "
     "{piles.silence_treat} of {piles.silences()} silences ({piles.silence_rate()}%)."
   </p>
-  <dl class="figures">
-    <div class="you"><dt>"You said"</dt><dd>{words.signed(verdict.rating)}</dd></div>
-    <div class="truth"><dt>"True effect"</dt><dd>{words.signed(verdict.rat.effect())}</dd></div>
-  </dl>
+  <Figures verdict={verdict}/>
   <p class="appraisal">{words.appraisal(verdict.rating, piles)}</p>
   <button class="primary large" autofocus on.click={sitting.move_on()}>
     if turn + 1 < rats_per_session { "Next rat" } else { "See your report" }

@@ -1,0 +1,37 @@
+.diagnosis { grid-template-columns: repeat(auto-fit, minmax(min(100%, 26rem), 1fr)); }
+
+h1 { outline: none; }
+h2 { margin: 0 0 1rem; font-size: 1.3rem; }
+h3 { margin: 0; font: 600 0.95rem var(--font-sans); letter-spacing: 0; }
+
+blockquote {
+  padding: 0 0 0 1rem;
+  border-left: 4px solid var(--you);
+  color: var(--you);
+  font: italic 1.45rem/1.25 var(--font-heading);
+}
+
+.attention { display: grid; grid-template-columns: 1fr 1fr; gap: 0.7rem; margin: 0; padding: 0; list-style: none; }
+
+.attention li {
+  display: flex;
+  align-items: center;
+  gap: 0.4rem 0.7rem;
+  margin: 0;
+  padding: 1.3rem 0.8rem;
+  border: 2px dashed var(--rule);
+  border-radius: 14px;
+}
+
+.attention svg { flex: none; width: 4.8rem; overflow: visible; }
+.attention svg > g { filter: drop-shadow(0 1px 1.5px #0006); }
+.attention small { display: block; color: var(--muted-foreground); line-height: 1.3; }
+.pull { margin: 0.15rem 0; color: var(--muted-foreground); font: 700 1.15rem/1.15 var(--font-heading); }
+
+.attention :is(.raises, .lowers) { border: 2px solid var(--you); background: color-mix(in srgb, var(--you) 7%, transparent); }
+:is(.raises, .lowers) .pull { color: var(--you); }
+.ignored svg { opacity: 0.3; filter: grayscale(1); }
+
+@media (max-width: 1100px) {
+  .attention li { flex-direction: column; padding: 0.9rem 0.5rem; text-align: center; }
+}

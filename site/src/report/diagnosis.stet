@@ -1,0 +1,95 @@
+// The top of the report: the habit that fits, and the piles that it heeds.
+import ../art/card { Card }
+import ../rules/habits { Habit, Pull }
+import ../rules/piles { Episode, episodes_per_rat }
+import ../rules/suspects { Verdict }
+import ../words
+
+table sketch(habit: Habit) -> Str {
+  :collector    => "Every coincidence adds to your faith, and nothing takes it away. Lucky socks work like this."
+  :bell_watcher => "You judge the rings fairly, but never check what happens without one. A cold gets better after any remedy."
+  :treat_tracer => "You start from the treats and look back. Whatever the rat does most often then gets the credit."
+  :optimist     => "When times are good, the bell gets the credit, even for treats that came in silence."
+  :scorekeeper  => "You use all four piles, but add them up without comparing rates. That goes wrong when rings are common or rare."
+  :experimenter => "You treat the silences as a control group. That's the only one of the six habits that finds the true effect."
+}
+
+table pull_label(pull: Pull) -> Str {
+  :raises  => "Raises your faith"
+  :lowers  => "Lowers your faith"
+  :ignored => "Ignored"
+}
+
+pub view Diagnosis(verdicts: List<Verdict>) {
+  <section class="bench diagnosis">
+    <div class="panel">
+      <p class="eyebrow">"Your report"</p>
+      if suspects.is_explained(verdicts) {
+        <Habits fitting={suspects.fitting(verdicts)}/>
+        <BlindSpot verdicts={verdicts}/>
+      } else {
+        <h1 tabindex="-1" autofocus>"No one habit explains your answers."</h1>
+        <p class="lead">
+          "Your ratings didn't follow any of the six habits below closely enough to name one. "
+          "You may have changed your method on the way, as people do once they've seen the piles."
+        </p>
+      }
+    </div>
+    <div class="sheet">
+      <h2>"The piles that moved you"</h2>
+      <ul class="attention">
+        for pile in Episode.all { <Pile pile={pile} verdicts={verdicts}/> }
+      </ul>
+    </div>
+  </section>
+}
+
+view Habits(fitting: List<Habit>) {
+  <h1 tabindex="-1" autofocus>"You judge like {words.listed(fitting.map(with_article), "or")}."</h1>
+  if fitting.size > 1 {
+    <p>"Six rats couldn't tell these apart. The {fitting[0].title} is as close as any:"</p>
+  }
+  <blockquote>"“{fitting[0].question}”"</blockquote>
+  <p class="lead">{sketch(fitting[0])}</p>
+}
+
+fn with_article(habit: Habit) -> Text {
+  if habit is :optimist | :experimenter { "an {habit.title}" } else { "a {habit.title}" }
+}
+
+view BlindSpot(verdicts: List<Verdict>) {
+  ignored = Episode.all.filter(pile => suspects.attention(pile, verdicts) == :ignored)
+
+  if ignored.is_empty() { return }
+
+  <p class="blind-spot">
+    "You watched {verdicts.size * episodes_per_rat} episodes, and rated as if "
+    <strong>"{ignored.sum(pile => total(pile, verdicts))} of them"</strong>
+    " told you nothing."
+  </p>
+}
+
+fn total(pile: Episode, verdicts: [Verdict]) -> Int {
+  verdicts.sum(verdict => verdict.rat.piles.count(pile))
+}
+
+view Pile(pile: Episode, verdicts: List<Verdict>) {
+  found = suspects.attention(pile, verdicts)
+  proper = habits.pull(:experimenter, pile)
+
+  <li class={found?.name else "unclear"}>
+    <svg viewBox="-12 -6 76 76" aria-hidden="true">
+      for tilt in [-13, 9, 0] {
+        <g transform="rotate({tilt} 26 50)"><Card episode={pile}/></g>
+      }
+    </svg>
+    <div>
+      <h3>{pile.label}</h3>
+      <p class="pull">{found.map(pull_label) else "Can't tell"}</p>
+      <small>
+        "{total(pile, verdicts)} episodes, "
+        if proper == :raises { "which count for a bell" } else { "which count against a bell" }
+      </small>
+    </div>
+  </li>
+}
