@@ -87,8 +87,8 @@ view Pile(pile: Episode, verdicts: List<Verdict>) {
       <h3>{pile.label}</h3>
       <p class="pull">{found.map(pull_label) else "Can't tell"}</p>
       <small>
-        "{total(pile, verdicts)} episodes, "
-        if proper == :raises { "which count for a bell" } else { "which count against a bell" }
+        "{total(pile, verdicts)} episodes that "
+        if proper == :raises { "should raise your faith" } else { "should lower your faith" }
       </small>
     </div>
   </li>

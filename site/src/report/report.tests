@@ -1,4 +1,4 @@
-import test_tabs { css, open_tab }
+import test_tabs { BrowserTab, css, open_tab }
 import ../player { Tally, number, play_session }
 
 with test_tabs
@@ -13,10 +13,10 @@ test "someone who only watches the rings is told so, and how much they passed ov
   expect tab.texts(css(".pull")) == ["Raises your faith", "Lowers your faith", "Ignored", "Ignored"]
   expect tab.texts(css(".blind-spot strong")) == ["{rats.sum(rat => rat.silences())} of them"]
   expect tab.texts(css(".attention small")) == [
-    "{rats.sum(rat => rat.bell_treat)} episodes, which count for a bell",
-    "{rats.sum(rat => rat.bell_nothing)} episodes, which count against a bell",
-    "{rats.sum(rat => rat.silence_treat)} episodes, which count against a bell",
-    "{rats.sum(rat => rat.silence_nothing)} episodes, which count for a bell",
+    "{rats.sum(rat => rat.bell_treat)} episodes that should raise your faith",
+    "{rats.sum(rat => rat.bell_nothing)} episodes that should lower your faith",
+    "{rats.sum(rat => rat.silence_treat)} episodes that should lower your faith",
+    "{rats.sum(rat => rat.silence_nothing)} episodes that should raise your faith",
   ]
 
   expect tab.texts(css(".faith h2")) == ["You trusted a useless bell more than one that worked."]
@@ -47,4 +47,51 @@ test "someone who never moves the slider isn't given a habit" {
   _ = play_session(tab, _ => 0)
   expect tab.texts(css("h1")) == ["No one habit explains your answers."]
   expect tab.texts(css(".pull")) == List.filled(4, "Can't tell")
+}
+
+test "each habit's chart has its own bands, the player's answers, and the total between them" {
+  tab = open_tab("/")
+  rats = play_session(tab, bell_watcher)
+  expect tab.texts(css(".habits h3"))[0] == "Bell Watcher"
+  expect tab.texts(css(".standing")) == ["Fits"] + List<Text>.filled(5, "Ruled out")
+
+  var missed = 0
+  for turn, rat in rats {
+    (low, high) = (min(rat.effect(), rat.effect() / 2), max(rat.effect(), rat.effect() / 2))
+    missed += (bell_watcher(rat) - bell_watcher(rat).clamp(low, high)).abs()
+
+    mark = ".experimenter g:nth-of-type({turn + 1})"
+    top = measure(tab, "{mark} .band", "y")
+    expect rating_at(top + 2.0) == high
+    expect rating_at(top + measure(tab, "{mark} .band", "height") - 2.0) == low
+    expect rating_at(measure(tab, "{mark} .answer", "cy")) == bell_watcher(rat)
+  }
+
+  expect tab.texts(css(".experimenter .missed")) == ["Missed by {missed} points in all"]
+}
+
+fn measure(tab: BrowserTab, selector: Str, name: Str) -> F64 {
+  tab.attribute(css(selector), name)?.to_float() else panic("{selector} has no {name}")
+}
+
+// A chart has +100 at a height of 9, and -100 at 139.
+fn rating_at(y: F64) -> Int {
+  (100.0 - (y - 9.0) * 200.0 / 130.0).round().to_int_clamped(-999, 999)
+}
+
+test "the table has each rat's counts, and sorts by number" {
+  tab = open_tab("/")
+  rats = play_session(tab, bell_watcher)
+  for turn, rat in rats {
+    cells = tab.texts(css(".record tbody tr:nth-child({turn + 1}) > *"))
+    counts = [rat.bell_treat, rat.bell_nothing, rat.silence_treat, rat.silence_nothing]
+    expect cells[1..7].map(number) == counts[..] + [rat.effect(), bell_watcher(rat)]
+  }
+
+  expect tab.texts(css(".record .purpose"))[..2]
+    == ["as the generous, useless bell", "as the stingy bell that works"]
+  expect tab.texts(css(".record .purpose"))[5].starts_with("to test Bell Watcher against")
+
+  tab.click(css(".record th button", text: "True effect"))
+  expect tab.texts(css(".record .truth")).map(number) == rats.map(rat => rat.effect()).sorted()
 }
