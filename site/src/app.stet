@@ -1,5 +1,9 @@
+import icons { Icon }
+import widgets/dialog
+import widgets/tooltips
 import ./art/cast { Character, Portrait }
 import ./art/props { Bell }
+import ./playback
 import ./report/report { Report }
 import ./screens/review { Review }
 import ./screens/watch { Watch }
@@ -13,6 +17,14 @@ view Page() {
         "Does the Bell Work?"
       </p>
       <Progress turn={sitting.session.turn()}/>
+      <button
+        class="ghost icon"
+        aria-label="Start over"
+        data-tip="Start over"
+        on.click={await ask_to_start_over()}
+      >
+        <Icon name={icons.rotate_ccw}/>
+      </button>
     </header>
     <main>
       match sitting.session.stage {
@@ -21,7 +33,20 @@ view Page() {
         :finished => <Report session={sitting.session}/>
       }
     </main>
+    <dialog.ConfirmDialog/>
+    <tooltips.Tooltips/>
   </div>
+}
+
+fn ask_to_start_over() {
+  playback.pause()
+  is_sure = await dialog.confirm(
+    "Start over with six new rats?",
+    detail: "Your answers so far will be lost.",
+    accept: "Yes, start over",
+    is_destructive: true,
+  )
+  if is_sure { sitting.start_over() }
 }
 
 view Progress(turn: Int) {

@@ -21,7 +21,10 @@ live upcoming: Episode? = match sitting.session.stage {
   else => none
 }
 
-pub live has_started = @mode != :unstarted
+// After a reload, a rat that's half watched is paused.
+pub live has_started =
+  @mode != :unstarted or (sitting.session.stage is :watching(_, seen) and seen > 0)
+
 pub live is_playing = @mode == :playing
 pub live is_over = @beat == :rest and @upcoming is none
 pub live on_show: Episode? = if @beat is :outcome(episode) { episode } else { none }

@@ -1,21 +1,32 @@
-// Holds the session that's being played.
-import ./rules/casting { Seed }
+// Holds the session that's being played, and keeps it across a reload.
+import storage
+import ./rules/casting
 import ./rules/piles { Effect }
 import ./rules/session { Session }
 
-pub var session = Session(first_seed())
-
 // Someone new meets the useless bell first, before any piles have put them on their guard.
-fn first_seed() -> Seed { 2 * Random.below(500_000) }
+var first_session = Session(2 * Random.below(casting.seed_count / 2))
 
-pub fn see_episode() { @session.see_episode() }
+// Each tab has its own session, so that no rat is ever half watched in one and rated in another.
+live saved = storage.slot("session", @first_session, area: :tab)
+
+pub live session = @saved.value
+
+pub fn see_episode() { @saved.change(it => it.see_episode()) }
 
 pub fn rate(rating: Effect) {
-  @session.rate(rating)
+  @saved.change(it => it.rate(rating))
   Window.scroll("html", 0, 0)
 }
 
 pub fn move_on() {
-  @session.move_on()
+  @saved.change(it => it.move_on())
+  Window.scroll("html", 0, 0)
+}
+
+// This time the useless bell may come first or second.
+pub fn start_over() {
+  other_seed = (@session.seed + 1 + Random.below(casting.seed_count - 1)) % casting.seed_count
+  @saved.set(Session(other_seed))
   Window.scroll("html", 0, 0)
 }

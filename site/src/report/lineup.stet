@@ -35,7 +35,9 @@ view HabitCard(habit: Habit, verdicts: List<Verdict>) {
     </header>
     <p class="question">"“{habit.question}”"</p>
     <Chart habit={habit} verdicts={verdicts}/>
-    <p class="missed">"Missed by {suspects.total_miss(habit, verdicts).with_noun("point", "points")} in all"</p>
+    <p class="missed">
+      "Missed by {suspects.total_miss(habit, verdicts).with_noun("point", "points")} in all"
+    </p>
   </article>
 }
 
@@ -44,15 +46,33 @@ view Chart(habit: Habit, verdicts: List<Verdict>) {
 
   <svg viewBox="0 0 {width} 166" role="img" aria-label={describe(habit, verdicts)}>
     for level in [100, 0, -100] {
-      <line class="grid" class.zero={level == 0} x1={margin} x2={width} y1={y_of(level)} y2={y_of(level)}/>
+      <line
+        class="grid"
+        class.zero={level == 0}
+        x1={margin}
+        x2={width}
+        y1={y_of(level)}
+        y2={y_of(level)}
+      />
       <text x={margin - 4} y={y_of(level) + 4.0} text-anchor="end">{words.signed(level)}</text>
     }
     for turn, verdict in verdicts key turn {
       band = habit.band(verdict.rat.piles)
       <g transform="translate({margin + turn * rat_step + rat_step / 2} 0)">
-        <line class="miss" y1={y_of(verdict.rating)} y2={y_of(verdict.rating.clamp(band.low, band.high))}/>
+        <line
+          class="miss"
+          y1={y_of(verdict.rating)}
+          y2={y_of(verdict.rating.clamp(band.low, band.high))}
+        />
         // The bar has a little extra at each end, so that a band of no height still shows.
-        <rect class="band" x="-11" width="22" rx="2" y={y_of(band.high) - 2.0} height={y_of(band.low) - y_of(band.high) + 4.0}/>
+        <rect
+          class="band"
+          x="-11"
+          width="22"
+          rx="2"
+          y={y_of(band.high) - 2.0}
+          height={y_of(band.low) - y_of(band.high) + 4.0}
+        />
         <circle class="answer" cy={y_of(verdict.rating)} r="5"/>
         <text y="162" text-anchor="middle">{character_for(turn).title}</text>
       </g>
@@ -63,9 +83,11 @@ view Chart(habit: Habit, verdicts: List<Verdict>) {
 fn y_of(rating: Effect) -> F64 { 74.0 - F64(rating) * 0.65 }
 
 fn describe(habit: Habit, verdicts: [Verdict]) -> Text {
-  List.filled_by(verdicts.size, turn => {
-    band = habit.band(verdicts[turn].rat.piles)
-    range = "{words.signed(band.low)} to {words.signed(band.high)}"
-    "{character_for(turn).title}: {range}, and you said {words.signed(verdicts[turn].rating)}."
-  }).join(" ")
+  List
+    .filled_by(verdicts.size, turn => {
+      band = habit.band(verdicts[turn].rat.piles)
+      range = "{words.signed(band.low)} to {words.signed(band.high)}"
+      "{character_for(turn).title}: {range}, and you said {words.signed(verdicts[turn].rating)}."
+    })
+    .join(" ")
 }

@@ -1,6 +1,6 @@
 // Every rat's counts, for anyone who wants to check the sums.
-import extra/data_table
 import fields { Fields }
+import extra/data_table
 import ../art/cast { Character, Portrait, character_for }
 import ../rules/casting { stingy_turn, useless_turn }
 import ../rules/piles { Episode }
@@ -48,7 +48,9 @@ pub view Record(session: Session) {
 
 fn columns() -> List<data_table.Column> {
   var all: List<data_table.Column> = [data_table.column("rat", "Rat")]
-  for pile in Episode.all { all.push(data_table.column(pile.name, pile.label, numeric: true)) }
+  for pile in Episode.all {
+    all.push(data_table.column(pile.name, pile.label, numeric: true))
+  }
 
   all.push(data_table.column("effect", "True effect", numeric: true))
   all.push(data_table.column("rating", "You said", numeric: true))

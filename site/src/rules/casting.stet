@@ -5,7 +5,8 @@ import ./piles { Piles, Tenths, all_piles }
 import ./rat { Rat }
 import ./suspects { Verdict }
 
-pub type Seed = Int where 0 <= it < 1_000_000
+pub const seed_count = 1_000_000
+pub type Seed = Int where 0 <= it < seed_count
 
 pub const opener_count = 2
 

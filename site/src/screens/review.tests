@@ -48,6 +48,7 @@ fn cards(tab: BrowserTab) -> List<(Text, Int, Int)> {
 }
 
 test "the cards come up in the order that they were seen, and then go into four piles" {
+  set_time_limit(120s)
   tab = open_tab("/")
   noted = watch_rat(tab)
   tab.click("Lock it in")

@@ -1,0 +1,79 @@
+import test_tabs { css, open_tab, wait }
+import ./player { note_episodes, number, play_rat, rate, skip_rat, tally }
+
+with test_tabs
+
+test "a reload goes on from the same episode, and the truth is still what was seen" {
+  tab = open_tab("/")
+  tab.click("Watch Pip")
+  var noted = List<Text>()
+  note_episodes(tab, 12s, edit noted)
+  tab.reload()
+  wait(5s)
+  expect tab.is_visible("{noted.size} of 40 episodes seen")
+
+  tab.click("Resume")
+  note_episodes(tab, 30s, edit noted)
+  tab.reload()
+  rate(tab, 25)
+  tab.reload()
+  wait(3s)
+  expect noted.size == 40
+  expect tab.texts(css(".figures dd")).map(number) == [25, tally(noted).effect()]
+  expect tab.texts(css(".pile-label"))[0] == "Bell, treat: {tally(noted).bell_treat}"
+}
+
+test "two tabs play their own sessions at the same time" {
+  (first, second) = (open_tab("/"), open_tab("/"))
+  first.click("Watch Pip")
+  wait(5s)
+  second.click("Watch Pip")
+  wait(5s)
+  expect (first.count(css(".dealt")), second.count(css(".dealt"))) == (11, 5)
+}
+
+test "starting over asks first, and no episode plays behind the question" {
+  tab = open_tab("/")
+  _ = play_rat(tab, _ => 30)
+  tab.click("Watch Mabel")
+  wait(2s)
+  tab.click("Start over")
+  wait(1m)
+  tab.click("Cancel")
+  expect tab.is_visible("2 of 40 episodes seen") and tab.is_visible("Rat 2 of 6")
+
+  tab.click("Start over")
+  tab.click("Yes, start over")
+  expect tab.is_visible("Rat 1 of 6") and tab.count(css(".dealt")) == 0
+}
+
+test "starting over in the middle of the first rat's episode clears the box" {
+  tab = open_tab("/")
+  tab.click("Watch Pip")
+  wait(300ms)
+  expect tab.count(css(".caption")) == 1
+  tab.click("Start over")
+  tab.click("Yes, start over")
+  expect tab.count(css(".caption")) == 0 and tab.is_visible("Watch Pip")
+}
+
+test "a saved rat whose episodes don't match its piles is thrown away" {
+  tab = open_tab("/")
+  skip_rat(tab)
+  saved = tab.stored(:tab, "session") else panic("nothing was saved")
+  tab.store(:tab, "session", saved.replace("\"bell_nothing\",", "\"bell_treat\","))
+  tab.reload()
+  expect tab.is_visible("Cause, or coincidence?")
+}
+
+test "the game goes on when the browser won't save it" {
+  tab = open_tab("/")
+  tab.set_storage_full(true)
+  seen = play_rat(tab, _ => 30)
+  expect seen.rings() == 30 and tab.is_visible("Meet Mabel")
+}
+
+test "nothing that's pressed at random breaks the page" {
+  set_time_limit(120s)
+  open_tab("/").run_random_steps(80)
+}
