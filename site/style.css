@@ -20,6 +20,9 @@ html, body { background: var(--paper); }
 h1, h2, h3 { font-family: var(--font-heading); font-weight: 700; line-height: 1.12; }
 h1 { font-size: clamp(1.7rem, 1rem + 2.2vw, 2.6rem); }
 
+section > h2 { margin: 0 0 0.6rem; font-size: clamp(1.45rem, 1rem + 1.4vw, 2rem); }
+section > h2 + .lead { max-width: 50rem; margin: 0 0 1.5rem; }
+
 .lead { font-size: 1.15rem; }
 .eyebrow { color: var(--truth); font-size: 0.8rem; font-weight: 700; letter-spacing: 0.09em; text-transform: uppercase; }
 .portrait { display: block; width: 100%; }

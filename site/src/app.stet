@@ -1,41 +1,59 @@
 import icons { Icon }
+import router
 import widgets/dialog
 import widgets/tooltips
 import ./art/cast { Character, Portrait }
 import ./art/props { Bell }
 import ./playback
 import ./report/report { Report }
+import ./report/sharing { Sharing }
 import ./screens/review { Review }
+import ./screens/shared { Shared }
 import ./screens/watch { Watch }
 import ./sitting
 
 view Page() {
+  live shared_code = router.query("report")
+
   <div class="page">
     <header class="masthead">
       <p class="name">
         <svg viewBox="-46 -4 92 92" aria-hidden="true"><Bell color="#e8764a"/></svg>
         "Does the Bell Work?"
       </p>
-      <Progress turn={sitting.session.turn()}/>
-      <button
-        class="ghost icon"
-        aria-label="Start over"
-        data-tip="Start over"
-        on.click={await ask_to_start_over()}
-      >
-        <Icon name={icons.rotate_ccw}/>
-      </button>
+      if @shared_code is none {
+        <Progress turn={sitting.session.turn()}/>
+        <Tools/>
+      }
     </header>
     <main>
-      match sitting.session.stage {
-        :watching(_, seen) => <Watch earlier={sitting.session.verdicts} seen={seen}/>
-        :reviewing => <Review verdicts={sitting.session.verdicts}/>
-        :finished => <Report session={sitting.session}/>
-      }
+      if @shared_code is some(code) { <Shared code={code}/> } else { <Game/> }
     </main>
     <dialog.ConfirmDialog/>
     <tooltips.Tooltips/>
   </div>
+}
+
+view Game() {
+  match sitting.session.stage {
+    :watching(_, seen) => <Watch earlier={sitting.session.verdicts} seen={seen}/>
+    :reviewing => <Review verdicts={sitting.session.verdicts}/>
+    :finished => {
+      <Report session={sitting.session}/>
+      <Sharing session={sitting.session}/>
+    }
+  }
+}
+
+view Tools() {
+  <button
+    class="ghost icon"
+    aria-label="Start over"
+    data-tip="Start over"
+    on.click={await ask_to_start_over()}
+  >
+    <Icon name={icons.rotate_ccw}/>
+  </button>
 }
 
 fn ask_to_start_over() {

@@ -1,4 +1,5 @@
 // Plays a rat's episodes a beat at a time. A pause keeps its beat, so none is shown twice or lost.
+import router
 import ./art/scene { Pose }
 import ./rules/piles { Episode }
 import ./sitting
@@ -88,4 +89,11 @@ task pause_when_hidden {
     await Window.wait_for(["visibilitychange"])
     if not Window.is_visible() { pause() }
   }
+}
+
+// Back can lead to a shared report, which covers the box.
+task pause_when_leaving {
+  restart on router.url
+
+  pause()
 }

@@ -1,0 +1,29 @@
+// Shows a report that came by a link. It leaves this tab's own session alone.
+import ../report/report { Report }
+import ../rules/link
+
+pub view Shared(code: Str) {
+  live found = link.replay(code)
+
+  if @found is some(session) {
+    <aside class="sheet">
+      <p>
+        "This is a shared report, so “you” is whoever played. It gives the game away, so play first."
+      </p>
+      <Invitation/>
+    </aside>
+    <Report session={session}/>
+  } else {
+    <section class="panel">
+      <h1>"That link doesn't hold a report."</h1>
+      <p class="lead">
+        "Part of it may have been cut off. Ask for it again, or meet the rats yourself."
+      </p>
+      <Invitation/>
+    </section>
+  }
+}
+
+view Invitation() {
+  <a class="button primary" href="./">"Play it yourself"</a>
+}

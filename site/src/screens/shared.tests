@@ -1,0 +1,49 @@
+import test_tabs { css, open_tab, wait }
+import ../player { play_session }
+
+with test_tabs
+
+test "a copied link shows the same report in another browser" {
+  tab = open_tab("/")
+  _ = play_session(tab, seen => 5 * (seen.bell_treat / 2))
+  expect tab.texts(css("h1")) == ["You judge like a Collector."]
+  tab.click("Copy link")
+  expect tab.is_visible("Copied.") and tab.copied() == tab.value("Link to this report")
+
+  address = tab.value("Link to this report")
+  expect address.starts_with("http")
+  teacher = open_tab("/?{address.cut('?').1 else ""}", browser: "teacher")
+  expect teacher.texts(css(".report")) == tab.texts(css(".report"))
+  expect not teacher.is_visible("Copy link") and not teacher.is_visible("Start over")
+
+  tab.click("Try six new rats")
+  expect tab.is_visible("Watch Pip") and tab.is_visible("Start over")
+}
+
+test "reading someone's report leaves one's own session where it was" {
+  tab = open_tab("/")
+  tab.click("Watch Pip")
+  wait(2s)
+  tab.visit("/?report=4812_55_-10_0_30_80_-45")
+  wait(1m)
+  tab.click("Play it yourself")
+  expect tab.is_visible("2 of 40 episodes seen")
+}
+
+test "going back to a report stops the episodes that it covers" {
+  tab = open_tab("/?report=4812_55_-10_0_30_80_-45")
+  tab.click("Play it yourself")
+  tab.click("Watch Pip")
+  wait(2s)
+  tab.back()
+  wait(1m)
+  tab.forward()
+  expect tab.is_visible("2 of 40 episodes seen")
+}
+
+test "a link that's been cut short says so" {
+  tab = open_tab("/?report=4812_55_-10")
+  expect tab.is_visible("That link doesn't hold a report.")
+  tab.click("Play it yourself")
+  expect tab.is_visible("Watch Pip")
+}
