@@ -11,6 +11,7 @@ import ./screens/review { Review }
 import ./screens/shared { Shared }
 import ./screens/watch { Watch }
 import ./sitting
+import ./sound
 
 view Page() {
   live shared_code = router.query("report")
@@ -46,6 +47,15 @@ view Game() {
 }
 
 view Tools() {
+  <button
+    class="ghost icon"
+    aria-label="Sound"
+    data-tip="Sound"
+    aria-pressed={sound.is_on}
+    on.click={sound.toggle()}
+  >
+    <Icon name={if sound.is_on { icons.volume_2 } else { icons.volume_x }}/>
+  </button>
   <button
     class="ghost icon"
     aria-label="Start over"

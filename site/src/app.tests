@@ -1,10 +1,10 @@
 import test_tabs { css, open_tab, wait }
-import ./player { note_episodes, number, play_rat, rate, skip_rat, tally }
+import ./player { note_episodes, number, open_game, play_rat, rate, skip_rat, tally }
 
 with test_tabs
 
 test "a reload goes on from the same episode, and the truth is still what was seen" {
-  tab = open_tab("/")
+  tab = open_game()
   tab.click("Watch Pip")
   var noted = List<Text>()
   note_episodes(tab, 12s, edit noted)
@@ -33,7 +33,7 @@ test "two tabs play their own sessions at the same time" {
 }
 
 test "starting over asks first, and no episode plays behind the question" {
-  tab = open_tab("/")
+  tab = open_game()
   _ = play_rat(tab, _ => 30)
   tab.click("Watch Mabel")
   wait(2s)
@@ -48,7 +48,7 @@ test "starting over asks first, and no episode plays behind the question" {
 }
 
 test "starting over in the middle of the first rat's episode clears the box" {
-  tab = open_tab("/")
+  tab = open_game()
   tab.click("Watch Pip")
   wait(300ms)
   expect tab.count(css(".caption")) == 1
@@ -58,7 +58,7 @@ test "starting over in the middle of the first rat's episode clears the box" {
 }
 
 test "a saved rat whose episodes don't match its piles is thrown away" {
-  tab = open_tab("/")
+  tab = open_game()
   skip_rat(tab)
   saved = tab.stored(:tab, "session") else panic("nothing was saved")
   tab.store(:tab, "session", saved.replace("\"bell_nothing\",", "\"bell_treat\","))
@@ -67,7 +67,7 @@ test "a saved rat whose episodes don't match its piles is thrown away" {
 }
 
 test "the game goes on when the browser won't save it" {
-  tab = open_tab("/")
+  tab = open_game()
   tab.set_storage_full(true)
   seen = play_rat(tab, _ => 30)
   expect seen.rings() == 30 and tab.is_visible("Meet Mabel")
@@ -76,4 +76,19 @@ test "the game goes on when the browser won't save it" {
 test "nothing that's pressed at random breaks the page" {
   set_time_limit(120s)
   open_tab("/").run_random_steps(80)
+}
+
+test "the sound stays off once it's been turned off" {
+  tab = open_tab("/")
+  expect tab.attribute("Sound", "aria-pressed") == "true"
+  tab.click("Sound")
+  tab.reload()
+  expect tab.attribute("Sound", "aria-pressed") == "false"
+}
+
+test "episodes play with the sound on" {
+  tab = open_tab("/")
+  tab.click("Watch Pip")
+  wait(10s)
+  expect tab.is_visible("11 of 40 episodes seen")
 }

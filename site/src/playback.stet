@@ -3,6 +3,7 @@ import router
 import ./art/scene { Pose }
 import ./rules/piles { Episode }
 import ./sitting
+import ./sound
 
 pub table Pace | title: Str | percent: Int {
   slow         | "Slow"     | 170
@@ -37,7 +38,11 @@ pub live pose = match @beat {
 }
 
 pub fn set_pace(chosen: Pace) { @pace = chosen }
-pub fn play() { @mode = :playing }
+
+pub fn play() {
+  sound.wake()
+  @mode = :playing
+}
 
 pub fn pause() {
   if @has_started { @mode = :paused }
@@ -45,6 +50,7 @@ pub fn pause() {
 
 // Plays on to the next outcome, and holds it there.
 pub fn step() {
+  sound.wake()
   if @beat is :outcome(_) { advance() }
   @mode = :stepping
 }
@@ -58,10 +64,15 @@ table length(of: Beat) -> Duration {
 
 fn advance() {
   match @beat {
-    :rest => if @upcoming is some(episode) { @beat = :action(episode) }
+    :rest => {
+      episode = @upcoming else return
+      @beat = :action(episode)
+      if episode.has_bell { sound.ring() }
+    }
     :action(episode) => {
       @beat = :outcome(episode)
       sitting.see_episode()
+      if episode.has_treat { sound.plop() }
       if @mode == :stepping { @mode = :paused }
     }
     :outcome(_) => @beat = :rest

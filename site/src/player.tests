@@ -1,5 +1,12 @@
 // What the page tests do and read, as a player would.
-import test_tabs { BrowserTab, css, wait }
+import test_tabs { BrowserTab, css, open_tab, wait }
+
+// Opens the page with its sound off. Sound would move a test to Chromium, which is far slower.
+pub fn open_game() -> BrowserTab {
+  tab = open_tab("/")
+  tab.click("Sound")
+  tab
+}
 
 // Lets the episodes play for a while, and notes each one as its captions appear.
 pub fn note_episodes(tab: BrowserTab, time: Duration, edit noted: List<Text>) {

@@ -1,5 +1,5 @@
-import test_tabs { BrowserTab, css, open_tab }
-import ../player { Tally, number, play_session }
+import test_tabs { BrowserTab, css }
+import ../player { Tally, number, open_game, play_session }
 
 with test_tabs
 
@@ -7,7 +7,7 @@ fn bell_watcher(seen: Tally) -> Int { 2 * seen.bell_rate() - 100 }
 fn optimist(seen: Tally) -> Int { 5 * (seen.bell_treat + seen.silence_treat) - 100 }
 
 test "someone who only watches the rings is told so, and how much they passed over" {
-  tab = open_tab("/")
+  tab = open_game()
   rats = play_session(tab, bell_watcher)
   expect tab.texts(css("h1")) == ["You judge like a Bell Watcher."]
   expect tab.texts(css(".pull")) == ["Raises your faith", "Lowers your faith", "Ignored", "Ignored"]
@@ -28,14 +28,14 @@ test "someone who only watches the rings is told so, and how much they passed ov
 }
 
 test "someone who counts treats is moved the wrong way by those that came in silence" {
-  tab = open_tab("/")
+  tab = open_game()
   _ = play_session(tab, optimist)
   expect tab.texts(css("h1")) == ["You judge like an Optimist."]
   expect tab.texts(css(".pull")) == ["Raises your faith", "Ignored", "Raises your faith", "Ignored"]
 }
 
 test "someone who gets every bell right heeds every pile" {
-  tab = open_tab("/")
+  tab = open_game()
   _ = play_session(tab, seen => seen.effect())
   expect tab.texts(css("h1")) == ["You judge like an Experimenter."]
   expect tab.count(css(".ignored")) == 0 and tab.count(css(".blind-spot")) == 0
@@ -43,14 +43,14 @@ test "someone who gets every bell right heeds every pile" {
 }
 
 test "someone who never moves the slider isn't given a habit" {
-  tab = open_tab("/")
+  tab = open_game()
   _ = play_session(tab, _ => 0)
   expect tab.texts(css("h1")) == ["No one habit explains your answers."]
   expect tab.texts(css(".pull")) == List.filled(4, "Can't tell")
 }
 
 test "each habit's chart has its own bands, the player's answers, and the total between them" {
-  tab = open_tab("/")
+  tab = open_game()
   rats = play_session(tab, bell_watcher)
   expect tab.texts(css(".habits h3"))[0] == "Bell Watcher"
   expect tab.texts(css(".standing")) == ["Fits"] + List<Text>.filled(5, "Ruled out")
@@ -80,7 +80,7 @@ fn rating_at(y: F64) -> Int {
 }
 
 test "the table has each rat's counts, and sorts by number" {
-  tab = open_tab("/")
+  tab = open_game()
   rats = play_session(tab, bell_watcher)
   for turn, rat in rats {
     cells = tab.texts(css(".record tbody tr:nth-child({turn + 1}) > *"))

@@ -1,10 +1,10 @@
-import test_tabs { BrowserTab, css, open_tab, wait }
-import ../player { number, rate, skip_rat, tally, watch_rat }
+import test_tabs { BrowserTab, css, wait }
+import ../player { number, open_game, rate, skip_rat, tally, watch_rat }
 
 with test_tabs
 
 test "each rat's figures come from the episodes that were on the screen" {
-  tab = open_tab("/")
+  tab = open_game()
   for turn, rating in [55, -20, 35, 0, -100, 100] {
     seen = tally(watch_rat(tab))
     rate(tab, rating)
@@ -28,7 +28,7 @@ test "each rat's figures come from the episodes that were on the screen" {
 }
 
 test "the first bell is shown up as useless" {
-  tab = open_tab("/")
+  tab = open_game()
   skip_rat(tab)
   rate(tab, 55)
   expect tab.is_visible("Pip's bell does nothing.")
@@ -49,7 +49,7 @@ fn cards(tab: BrowserTab) -> List<(Text, Int, Int)> {
 
 test "the cards come up in the order that they were seen, and then go into four piles" {
   set_time_limit(120s)
-  tab = open_tab("/")
+  tab = open_game()
   noted = watch_rat(tab)
   tab.click("Lock it in")
   in_reading_order = cards(tab).sorted_by(((_, x, y)) => (y, x)).map(card => card.0)
@@ -71,7 +71,7 @@ test "the cards come up in the order that they were seen, and then go into four 
 }
 
 test "a double click on the rating's button neither rates twice nor skips the piles" {
-  tab = open_tab("/")
+  tab = open_game()
   skip_rat(tab)
   tab.double_click("Lock it in")
   expect not tab.is_visible("Next rat")

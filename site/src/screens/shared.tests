@@ -1,10 +1,10 @@
 import test_tabs { css, open_tab, wait }
-import ../player { play_session }
+import ../player { open_game, play_session }
 
 with test_tabs
 
 test "a copied link shows the same report in another browser" {
-  tab = open_tab("/")
+  tab = open_game()
   _ = play_session(tab, seen => 5 * (seen.bell_treat / 2))
   expect tab.texts(css("h1")) == ["You judge like a Collector."]
   tab.click("Copy link")
@@ -21,7 +21,7 @@ test "a copied link shows the same report in another browser" {
 }
 
 test "reading someone's report leaves one's own session where it was" {
-  tab = open_tab("/")
+  tab = open_game()
   tab.click("Watch Pip")
   wait(2s)
   tab.visit("/?report=4812_55_-10_0_30_80_-45")

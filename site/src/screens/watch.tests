@@ -1,16 +1,16 @@
-import test_tabs { css, open_tab, wait }
-import ../player { note_episodes, play_rat }
+import test_tabs { css, wait }
+import ../player { note_episodes, open_game, play_rat }
 
 with test_tabs
 
 test "nothing plays until it's asked to" {
-  tab = open_tab("/")
+  tab = open_game()
   wait(10s)
   expect tab.count(css(".caption")) == 0 and tab.count(css(".dealt")) == 0
 }
 
 test "the first rat shows 40 episodes, with treats as likely after silence as after a ring" {
-  tab = open_tab("/")
+  tab = open_game()
   tab.click("Watch Pip")
   var noted = List<Text>()
   note_episodes(tab, 40s, edit noted)
@@ -20,7 +20,7 @@ test "the first rat shows 40 episodes, with treats as likely after silence as af
 }
 
 test "the drawing does what its captions say" {
-  tab = open_tab("/")
+  tab = open_game()
   tab.click("Watch Pip")
   for _ in 0..40 {
     tab.click("Step")
@@ -32,7 +32,7 @@ test "the drawing does what its captions say" {
 }
 
 test "pausing at any moment neither repeats an episode nor drops one" {
-  tab = open_tab("/")
+  tab = open_game()
   tab.click("Watch Pip")
   var noted = List<Text>()
   for round in 0..12 {
@@ -48,7 +48,7 @@ test "pausing at any moment neither repeats an episode nor drops one" {
 }
 
 test "Step plays one episode and holds it, even if it's pressed twice" {
-  tab = open_tab("/")
+  tab = open_game()
   tab.click("Watch Pip")
   tab.double_click("Step")
   wait(10s)
@@ -59,7 +59,7 @@ test "Step plays one episode and holds it, even if it's pressed twice" {
 }
 
 test "a hidden tab pauses, and stays paused when it comes back" {
-  tab = open_tab("/")
+  tab = open_game()
   tab.click("Watch Pip")
   wait(2s)
   tab.hide()
@@ -71,7 +71,7 @@ test "a hidden tab pauses, and stays paused when it comes back" {
 
 test "the pace sets how many episodes play in ten seconds" {
   (pace, count) = each(("Slow", 6), ("Brisk", 11), ("Fast", 16))
-  tab = open_tab("/")
+  tab = open_game()
   tab.click("Watch Pip")
   tab.click(pace)
   wait(10s)
@@ -79,7 +79,7 @@ test "the pace sets how many episodes play in ten seconds" {
 }
 
 test "a later rat is introduced with the habits that it's there to separate" {
-  tab = open_tab("/")
+  tab = open_game()
   _ = play_rat(tab, _ => 40)
   expect tab.count(css(".suspects")) == 0
 
