@@ -19,6 +19,7 @@ html, body { background: var(--paper); }
 
 h1, h2, h3 { font-family: var(--font-heading); font-weight: 700; line-height: 1.12; }
 h1 { font-size: clamp(1.7rem, 1rem + 2.2vw, 2.6rem); }
+h1[tabindex="-1"] { outline: none; }
 
 section > h2 { margin: 0 0 0.6rem; font-size: clamp(1.45rem, 1rem + 1.4vw, 2rem); }
 section > h2 + .lead { max-width: 50rem; margin: 0 0 1.5rem; }
@@ -62,6 +63,8 @@ button.large { height: auto; padding: 0.75rem 1.4rem; font-size: 1.1rem; }
   box-shadow: 0 18px 40px -22px #2b1a0dcc;
 }
 
-@media (max-width: 820px) {
+@media (max-width: 560px), (max-width: 820px) and (orientation: portrait) {
   .bench { grid-template-columns: minmax(0, 1fr); }
+  .lead { font-size: 1.03rem; }
+  .panel { gap: 0.8rem; }
 }

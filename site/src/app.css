@@ -22,6 +22,10 @@ main { align-self: center; padding: 0; }
 @media (max-width: 820px) {
   main { align-self: start; }
   .masthead { padding-block: 0.6rem 0.9rem; }
-  .progress { order: 1; width: 100%; }
-  .progress li { width: 1.75rem; }
+}
+
+/* Each screen also says which rat it's on. */
+@media (max-width: 620px) {
+  .masthead { column-gap: 0.25rem; }
+  .progress { display: none; }
 }

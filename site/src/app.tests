@@ -92,3 +92,16 @@ test "episodes play with the sound on" {
   wait(10s)
   expect tab.is_visible("11 of 40 episodes seen")
 }
+
+test "every screen fits a small phone, and the piles stay in view when the answer comes" {
+  set_time_limit(120s)
+  tab = open_game()
+  tab.resize(340, 640)
+  skip_rat(tab)
+  expect not tab.overflows_horizontally(css("html"))
+  rate(tab, -100)
+  expect not tab.overflows_horizontally(css("html"))
+  expect tab.bounding_box(css(".sorting")).y >= 0.0
+  tab.visit("/?report=4812_55_-10_0_30_80_-45")
+  expect not tab.overflows_horizontally(css("html"))
+}

@@ -1,6 +1,5 @@
 .diagnosis { grid-template-columns: repeat(auto-fit, minmax(min(100%, 26rem), 1fr)); }
 
-h1 { outline: none; }
 h2 { margin: 0 0 1rem; font-size: 1.3rem; }
 h3 { margin: 0; font: 600 0.95rem var(--font-sans); letter-spacing: 0; }
 

@@ -50,14 +50,16 @@ pub view Review(verdicts: List<Verdict>) {
 view Outcome(turn: Int, verdict: Verdict) {
   piles = verdict.rat.piles
 
-  <h1>"{character_for(turn).title}'s bell {words.finding(verdict.rat.effect())}."</h1>
+  <h1 tabindex="-1" autofocus>
+    "{character_for(turn).title}'s bell {words.finding(verdict.rat.effect())}."
+  </h1>
   <p class="lead rates">
     "A treat followed {piles.bell_treat} of {piles.rings()} rings ({piles.bell_rate()}%), and "
     "{piles.silence_treat} of {piles.silences()} silences ({piles.silence_rate()}%)."
   </p>
   <Figures verdict={verdict}/>
   <p class="appraisal">{words.appraisal(verdict.rating, piles)}</p>
-  <button class="primary large" autofocus on.click={sitting.move_on()}>
+  <button class="primary large" on.click={sitting.move_on()}>
     if turn + 1 < rats_per_session { "Next rat" } else { "See your report" }
     <Icon name={icons.arrow_right}/>
   </button>

@@ -76,5 +76,5 @@ test "a double click on the rating's button neither rates twice nor skips the pi
   tab.double_click("Lock it in")
   expect not tab.is_visible("Next rat")
   wait(3s)
-  expect tab.is_visible("Rat 1 of 6") and tab.is_focused("Next rat")
+  expect tab.is_visible("Rat 1 of 6") and tab.is_focused(css("h1"))
 }

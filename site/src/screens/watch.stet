@@ -66,7 +66,7 @@ view Welcome(character: Character) {
 view Introduction(character: Character, earlier: List<Verdict>) {
   <h1>"Meet {character.title}"</h1>
   <p class="lead">
-    "A new rat has a new bell. It may help, it may hurt, or it may do nothing at all."
+    "A new rat has a new bell. Does this one help, hurt or do nothing?"
   </p>
   if earlier.size >= opener_count {
     <div class="suspects">
