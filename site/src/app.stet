@@ -41,7 +41,7 @@ view Game() {
     :reviewing => <Review verdicts={sitting.session.verdicts}/>
     :finished => {
       <Report session={sitting.session}/>
-      <Sharing session={sitting.session}/>
+      <Sharing session={sitting.session} on.start_over={await ask_to_start_over()}/>
     }
   }
 }

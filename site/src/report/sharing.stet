@@ -3,9 +3,8 @@ import browser
 import icons { Icon }
 import ../rules/link
 import ../rules/session { Session }
-import ../sitting
 
-pub view Sharing(session: Session) {
+pub view Sharing(session: Session, on.start_over) {
   var page_address = "{window.location.origin}{window.location.pathname}"
   var notice = ""
   live address = "{@page_address}?report={link.code_for(session)}"
@@ -28,7 +27,7 @@ pub view Sharing(session: Session) {
     <div class="row">
       <input readonly aria-label="Link to this report" value={@address}/>
       <button on.click={await copy_link()}><Icon name={icons.link}/>"Copy link"</button>
-      <button class="primary" on.click={sitting.start_over()}>"Try six new rats"</button>
+      <button class="primary" on.click={on.start_over()}>"Try six new rats"</button>
     </div>
     <p class="muted" role="status">{@notice}</p>
   </section>

@@ -17,6 +17,10 @@ test "a copied link shows the same report in another browser" {
   expect not teacher.is_visible("Copy link") and not teacher.is_visible("Start over")
 
   tab.click("Try six new rats")
+  tab.click("Cancel")
+  expect tab.value("Link to this report") == address
+  tab.click("Try six new rats")
+  tab.click("Yes, start over")
   expect tab.is_visible("Watch Pip") and tab.is_visible("Start over")
 }
 
