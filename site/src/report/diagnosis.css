@@ -14,23 +14,21 @@ blockquote {
 
 .attention li {
   display: flex;
+  flex-direction: column;
   align-items: center;
-  gap: 0.4rem 0.7rem;
+  gap: 0.4rem;
   margin: 0;
-  padding: 1.3rem 0.8rem;
+  padding: 0.9rem 0.6rem;
+  text-align: center;
   border: 2px dashed var(--rule);
   border-radius: 14px;
 }
 
 .attention svg { flex: none; width: 4.8rem; overflow: visible; }
 .attention svg > g { filter: drop-shadow(0 1px 1.5px #0006); }
-.attention small { display: block; color: var(--muted-foreground); line-height: 1.3; }
+.attention small { display: block; color: var(--muted-foreground); font-size: 0.8rem; line-height: 1.3; }
 .pull { margin: 0.15rem 0; color: var(--muted-foreground); font: 700 1.15rem/1.15 var(--font-heading); }
 
 .attention :is(.raises, .lowers) { border: 2px solid var(--you); background: color-mix(in srgb, var(--you) 7%, transparent); }
 :is(.raises, .lowers) .pull { color: var(--you); }
 .ignored svg { opacity: 0.3; filter: grayscale(1); }
-
-@media (max-width: 1100px) {
-  .attention li { flex-direction: column; padding: 0.9rem 0.5rem; text-align: center; }
-}

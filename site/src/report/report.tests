@@ -1,4 +1,4 @@
-import test_tabs { BrowserTab, css }
+import test_tabs { BrowserTab, css, open_tab }
 import ../player { Tally, number, open_game, play_session }
 
 with test_tabs
@@ -94,4 +94,18 @@ test "the table has each rat's counts, and sorts by number" {
 
   tab.click(css(".record th button", text: "True effect"))
   expect tab.texts(css(".record .truth")).map(number) == rats.map(rat => rat.effect()).sorted()
+}
+
+test "two habits that both fit are both named" {
+  tab = open_tab("/?report=719600_10_25_-20_15_-30_5")
+  expect tab.texts(css("h1")) == ["You judge like an Experimenter or a Scorekeeper."]
+  expect tab.texts(css(".fits h3")) == ["Experimenter", "Scorekeeper"]
+}
+
+test "the useless bell is found when it came second" {
+  tab = open_tab("/?report=1_15_70_0_0_0_0")
+  expect tab.texts(css(".faith .you dd")) == ["+70", "+15"]
+  expect tab.texts(css(".faith .truth dd"))[0] == "0"
+  expect tab.texts(css(".faith .lead"))[0].starts_with("Mabel's bell")
+  expect tab.texts(css(".record .purpose"))[1] == "as the generous, useless bell"
 }

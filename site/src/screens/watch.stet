@@ -65,9 +65,7 @@ view Welcome(character: Character) {
 
 view Introduction(character: Character, earlier: List<Verdict>) {
   <h1>"Meet {character.title}"</h1>
-  <p class="lead">
-    "A new rat has a new bell. Does this one help, hurt or do nothing?"
-  </p>
+  <p class="lead">"A new rat has a new bell. Does this one help, hurt or do nothing?"</p>
   if earlier.size >= opener_count {
     <div class="suspects">
       <p>"Which kind of judge are you? So far:"</p>
