@@ -16,12 +16,12 @@ pub view Card(episode: Episode) {
       fill={if episode.has_treat { "#7a4e12" } else { "#dbe3e4" }}
     />
     if episode.has_bell {
-      <g transform="translate(26 4.5) scale(0.27)"><Bell color="#fff6ec"/></g>
+      <g class="rung" transform="translate(26 4.5) scale(0.27)"><Bell color="#fff6ec"/></g>
     } else {
       <path d="M16 16h0M26 16h0M36 16h0" stroke="#f1f6f7" stroke-width="5" stroke-linecap="round"/>
     }
     if episode.has_treat {
-      <g transform="translate(26 57) scale(0.6)"><Cheese/></g>
+      <g class="fed" transform="translate(26 57) scale(0.6)"><Cheese/></g>
     } else {
       <path
         d="M11 44l4 8h22l4-8"

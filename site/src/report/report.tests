@@ -47,6 +47,7 @@ test "someone who never moves the slider isn't given a habit" {
   _ = play_session(tab, _ => 0)
   expect tab.texts(css("h1")) == ["No one habit explains your answers."]
   expect tab.texts(css(".pull")) == List.filled(4, "Can't tell")
+  expect tab.texts(css(".standing"))[0] == "Poor fit" and tab.count(css(".fits")) == 0
 }
 
 test "each habit's chart has its own bands, the player's answers, and the total between them" {
@@ -90,6 +91,10 @@ test "the table has each rat's counts, and sorts by number" {
 
   expect tab.texts(css(".record .purpose"))[..2]
     == ["as the generous, useless bell", "as the stingy bell that works"]
+
+  // After the openers, these four had missed by 0, 12, 25 and 27, and the others by 67 and 75.
+  expect tab.texts(css(".record .purpose"))[2]
+    == "to tell Bell Watcher, Optimist, Collector and Treat Tracer apart"
   expect tab.texts(css(".record .purpose"))[5].starts_with("to test Bell Watcher against")
 
   tab.click(css(".record th button", text: "True effect"))
@@ -100,6 +105,7 @@ test "two habits that both fit are both named" {
   tab = open_tab("/?report=719600_10_25_-20_15_-30_5")
   expect tab.texts(css("h1")) == ["You judge like an Experimenter or a Scorekeeper."]
   expect tab.texts(css(".fits h3")) == ["Experimenter", "Scorekeeper"]
+  expect tab.has_text(css(".diagnosis"), "You treat the silences as a control group.")
 }
 
 test "the useless bell is found when it came second" {

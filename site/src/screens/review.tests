@@ -1,5 +1,5 @@
 import test_tabs { BrowserTab, css, wait }
-import ../player { number, open_game, rate, skip_rat, tally, watch_rat }
+import ../player { number, open_game, play_rat, rate, skip_rat, tally, watch_rat }
 
 with test_tabs
 
@@ -77,4 +77,31 @@ test "a double click on the rating's button neither rates twice nor skips the pi
   expect not tab.is_visible("Next rat")
   wait(3s)
   expect tab.is_visible("Rat 1 of 6") and tab.is_focused(css("h1"))
+}
+
+test "the cards' pictures, the labels and the difference are where they belong" {
+  tab = open_game()
+  _ = play_rat(tab, _ => 0)
+  expect tab.texts(css("[aria-current=step]")) == ["Mabel"]
+  skip_rat(tab)
+  rate(tab, 0)
+
+  // Mabel's piles are 4, 6, 3 and 27.
+  expect (tab.count(css(".bell_treat .rung")), tab.count(css(".bell_nothing .rung"))) == (4, 6)
+  expect (tab.count(css(".bell_treat .fed")), tab.count(css(".silence_treat .fed"))) == (4, 3)
+  expect (tab.count(css(".rung")), tab.count(css(".fed"))) == (10, 7)
+
+  corners = [1, 2, 3, 4].map(n => corner(tab, ".pile-label:nth-child({n})"))
+  expect corners == [(0, 24), (596, 24), (0, 414), (596, 414)]
+
+  // The difference takes up the three columns by which the lower bar falls short.
+  expect corner(tab, ".difference rect") == (55, corner(tab, ".rate:nth-child(2) rect").1)
+  expect tab.attribute(css(".difference rect"), "width") == "{3 * 58 - 3}"
+}
+
+fn corner(tab: BrowserTab, selector: Str) -> (Int, Int) {
+  // SVG takes a coordinate that's left out to be 0.
+  x = tab.attribute(css(selector), "x") else "0"
+  y = tab.attribute(css(selector), "y") else "0"
+  (number(x), number(y))
 }
