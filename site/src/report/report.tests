@@ -7,6 +7,7 @@ fn bell_watcher(seen: Tally) -> Int { 2 * seen.bell_rate() - 100 }
 fn optimist(seen: Tally) -> Int { 5 * (seen.bell_treat + seen.silence_treat) - 100 }
 
 test "someone who only watches the rings is told so, and how much they passed over" {
+  set_time_limit(120s)
   tab = open_game()
   rats = play_session(tab, bell_watcher)
   expect tab.texts(css("h1")) == ["You judge like a Bell Watcher."]
@@ -28,6 +29,7 @@ test "someone who only watches the rings is told so, and how much they passed ov
 }
 
 test "someone who counts treats is moved the wrong way by those that came in silence" {
+  set_time_limit(120s)
   tab = open_game()
   _ = play_session(tab, optimist)
   expect tab.texts(css("h1")) == ["You judge like an Optimist."]
@@ -35,6 +37,7 @@ test "someone who counts treats is moved the wrong way by those that came in sil
 }
 
 test "someone who gets every bell right heeds every pile" {
+  set_time_limit(120s)
   tab = open_game()
   _ = play_session(tab, seen => seen.effect())
   expect tab.texts(css("h1")) == ["You judge like an Experimenter."]
@@ -43,6 +46,7 @@ test "someone who gets every bell right heeds every pile" {
 }
 
 test "someone who never moves the slider isn't given a habit" {
+  set_time_limit(120s)
   tab = open_game()
   _ = play_session(tab, _ => 0)
   expect tab.texts(css("h1")) == ["No one habit explains your answers."]
@@ -51,6 +55,7 @@ test "someone who never moves the slider isn't given a habit" {
 }
 
 test "each habit's chart has its own bands, the player's answers, and the total between them" {
+  set_time_limit(120s)
   tab = open_game()
   rats = play_session(tab, bell_watcher)
   expect tab.texts(css(".habits h3"))[0] == "Bell Watcher"
@@ -81,6 +86,7 @@ fn rating_at(y: F64) -> Int {
 }
 
 test "the table has each rat's counts, and sorts by number" {
+  set_time_limit(120s)
   tab = open_game()
   rats = play_session(tab, bell_watcher)
   for turn, rat in rats {

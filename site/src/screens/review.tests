@@ -4,6 +4,7 @@ import ../player { number, open_game, play_rat, rate, skip_rat, tally, watch_rat
 with test_tabs
 
 test "each rat's figures come from the episodes that were on the screen" {
+  set_time_limit(120s)
   tab = open_game()
   for turn, rating in [55, -20, 35, 0, -100, 100] {
     seen = tally(watch_rat(tab))

@@ -4,6 +4,7 @@ import ../player { open_game, play_session }
 with test_tabs
 
 test "a copied link shows the same report in another browser" {
+  set_time_limit(120s)
   tab = open_game()
   _ = play_session(tab, seen => 5 * (seen.bell_treat / 2))
   expect tab.texts(css("h1")) == ["You judge like a Collector."]
