@@ -10,7 +10,7 @@
   --sheet: light-dark(#fffdf8, #212626);
   --rule: light-dark(#e2d8c6, #394141);
   --background: var(--sheet);
-  --secondary: light-dark(#efe7d8, #2d3434);
+  --secondary: light-dark(#efe7d8, #292f2f);
   --you: light-dark(#a3327f, #f08fd0);
   --truth: light-dark(#11686a, #6fd3cd);
 }

@@ -26,7 +26,7 @@ blockquote {
 
 .attention svg { flex: none; width: 4.8rem; overflow: visible; }
 .attention svg > g { filter: drop-shadow(0 1px 1.5px #0006); }
-.attention small { display: block; color: var(--muted-foreground); font-size: 0.8rem; line-height: 1.3; }
+.attention small { display: block; max-width: 9.5rem; margin-inline: auto; color: var(--muted-foreground); font-size: 0.8rem; line-height: 1.3; }
 .pull { margin: 0.15rem 0; color: var(--muted-foreground); font: 700 1.15rem/1.15 var(--font-heading); }
 
 .attention :is(.raises, .lowers) { border: 2px solid var(--you); background: color-mix(in srgb, var(--you) 7%, transparent); }
