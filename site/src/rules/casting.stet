@@ -45,7 +45,7 @@ pub fn contenders(verdicts: [Verdict]) -> List<Habit> {
     if suspects.still_fits(habit, verdicts) { result.has(habit) }
   }
 
-  claim result.size >= 2
+  claim result.size >= 2 and result[0] != result[1]
 
   fitting = suspects.fitting(verdicts)
   if fitting.size >= 2 { return fitting }

@@ -44,3 +44,10 @@ test "the same answer for every rat shows no habit" (rating: Effect) {
 test "answers that are far from every habit show none" {
   expect not is_explained([verdict(3, 8, 8, -40), verdict(1, 2, 8, 100), verdict(3, 9, 1, -20)])
 }
+
+test "a habit may miss by 18 points a rat, and no more" {
+  // The Bell Watcher is closest, with bands of -80 to -40, 40 to 80, and 30 to 60.
+  fitted: List<Verdict> = [verdict(1, 1, 9, -100), verdict(1, 9, 9, 100)]
+  expect is_explained(fitted + [verdict(3, 8, 8, 74)])
+  expect not is_explained(fitted + [verdict(3, 8, 8, 75)])
+}
