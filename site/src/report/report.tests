@@ -36,6 +36,20 @@ test "someone who counts treats is moved the wrong way by those that came in sil
   expect tab.texts(css(".pull")) == ["Raises your faith", "Ignored", "Raises your faith", "Ignored"]
 }
 
+test "someone who looks back from the treats ignores both piles of empty dishes" {
+  tab = open_tab("/?report=4812_50_25_-70_85_80_-90")
+  expect tab.texts(css("h1")) == ["You judge like a Treat Tracer."]
+  expect tab.texts(css(".attention h3"))
+    == ["Bell, treat", "Bell, nothing", "Silence, treat", "Silence, nothing"]
+  expect tab.texts(css(".pull")) == ["Raises your faith", "Ignored", "Lowers your faith", "Ignored"]
+}
+
+test "someone who collects coincidences ignores every other pile" {
+  tab = open_tab("/?report=4812_60_10_15_0_0_5")
+  expect tab.texts(css("h1")) == ["You judge like a Collector."]
+  expect tab.texts(css(".pull")) == ["Raises your faith", "Ignored", "Ignored", "Ignored"]
+}
+
 test "someone who gets every bell right heeds every pile" {
   set_time_limit(120s)
   tab = open_game()

@@ -1,4 +1,5 @@
 // Six ways that people judge a cause, and the ratings that each would give a bell.
+import ./formulas { counts_of, formula }
 import ./piles { Effect, Episode, Piles, episodes_per_rat }
 
 pub table Habit | title: Str     | question: Str {
@@ -10,7 +11,8 @@ pub table Habit | title: Str     | question: Str {
   experimenter  | "Experimenter" | "Were treats likelier after a ring than after silence?"
 }
 
-// What a pile's episodes do to someone's faith in the bell.
+// What a pile's episodes do to someone's faith in the bell. formulas.stet says exactly what that
+// means.
 pub type Pull = raises | lowers | ignored
 
 pub table pull(habit: Habit, pile: Episode) -> Pull {
@@ -25,6 +27,9 @@ pub table pull(habit: Habit, pile: Episode) -> Pull {
 
 // The rating of someone who has this habit, and a perfect memory.
 pub fn Habit.rating(self, piles: Piles) -> Effect {
+  spec exact = formula(self, counts_of(piles))
+  claim result == 100 * exact.above / exact.below
+
   match self {
     :collector => 100 * piles.bell_treat / episodes_per_rat
     :bell_watcher => balance(piles.bell_treat, piles.bell_nothing)

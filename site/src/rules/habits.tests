@@ -24,6 +24,19 @@ test "misses and gaps are measured to a band's nearer end" {
   expect band.gap(Band { low: 30, high: 60 }) == 0
 }
 
+test "each habit heeds the piles that README.md gives it" {
+  (habit, raising, lowering) = each<(Habit, List<Episode>, List<Episode>)>(
+    (:collector, [:bell_treat], []),
+    (:bell_watcher, [:bell_treat], [:bell_nothing]),
+    (:treat_tracer, [:bell_treat], [:silence_treat]),
+    (:optimist, [:bell_treat, :silence_treat], []),
+    (:scorekeeper, [:bell_treat, :silence_nothing], [:bell_nothing, :silence_treat]),
+    (:experimenter, [:bell_treat, :silence_nothing], [:bell_nothing, :silence_treat]),
+  )
+  expect Episode.all.filter(pile => pull(habit, pile) == :raises) == raising
+  expect Episode.all.filter(pile => pull(habit, pile) == :lowers) == lowering
+}
+
 // The report says which piles someone attends to by `pull`, so that has to match the ratings.
 test "a habit's rating moves only as its pulls say" {
   all = all_piles()
