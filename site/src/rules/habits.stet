@@ -54,6 +54,9 @@ pub data Band { low: Effect, high: Effect } where low <= high
 // Cautious people stay near the middle of a scale, whatever they attend to. So a habit accounts for
 // anything from half of its rating to all of it.
 pub fn Habit.band(self, piles: Piles) -> Band {
+  spec full = @rating(piles)
+  claim (result.low, result.high) == if full >= 0 { (full / 2, full) } else { (full, full / 2) }
+
   bold = @rating(piles)
   cautious = bold / 2
   Band { low: min(cautious, bold), high: max(cautious, bold) }
@@ -63,13 +66,17 @@ pub fn Habit.band(self, piles: Piles) -> Band {
 pub fn Band.miss(self, rating: Effect) -> Int {
   claim result >= 0
   claim (result == 0) == (@low <= rating <= @high)
+  claim if rating < @low { rating + result == @low }
+  claim if rating > @high { rating - result == @high }
 
   max(0, max(@low - rating, rating - @high))
 }
 
 // How many points lie between two bands.
 pub fn Band.gap(self, other: Band) -> Int {
-  claim result >= 0
+  claim (result == 0) == (@low <= other.high and other.low <= @high)
+  claim if @high < other.low { @high + result == other.low }
+  claim if other.high < @low { other.high + result == @low }
 
   // No answer can suit both bands: their misses add up to at least the gap.
   claim every rating: Effect { @miss(rating) + other.miss(rating) >= result }
