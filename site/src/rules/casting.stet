@@ -3,7 +3,9 @@ import random
 import ./habits { Habit }
 import ./piles { Piles, Tenths, all_piles }
 import ./rat { Rat }
-import ./suspects { Verdict }
+import ./suspects { Verdict, total_miss }
+
+part proofs/casting
 
 pub const seed_count = 1_000_000
 pub type Seed = Int where 0 <= it < seed_count
@@ -41,35 +43,87 @@ pub fn next_rat(seed: Seed, verdicts: [Verdict]) -> Rat {
 
 // These are the habits that still fit. If only one does, it has to face its nearest rival.
 pub fn contenders(verdicts: [Verdict]) -> List<Habit> {
+  claim result.size >= 2 and result.all_distinct(habit => habit)
   claim every habit: Habit {
     if suspects.still_fits(habit, verdicts) { result.has(habit) }
   }
 
-  claim result.size >= 2 and result[0] != result[1]
+  // A habit that's been ruled out is only ever there as the rival of a lone one.
+  claim every habit in result {
+    suspects.still_fits(habit, verdicts) or (result.size == 2 and habit == result[1])
+  }
+
+  claim if not suspects.still_fits(result[1], verdicts) {
+    every other: Habit {
+      other == result[0] or total_miss(result[1], verdicts) <= total_miss(other, verdicts)
+    }
+  }
 
   fitting = suspects.fitting(verdicts)
-  if fitting.size >= 2 { return fitting }
-  fitting + suspects.ranked(verdicts).filter(habit => not fitting.has(habit))[..1]
+  if fitting.size >= 2 { fitting } else { suspects.ranked(verdicts)[..2].list() }
+}
+
+// How many points lie between the answers that two habits might give.
+pub spec fn distance(piles: Piles, one: Habit, other: Habit) -> Int {
+  one.band(piles).gap(other.band(piles))
+}
+
+spec fn points(piles: Piles, one: Habit, other: Habit) -> Int {
+  opaque
+
+  claim result == min(distance(piles, other, one), 50)
+  claim if one == other { result == 0 }
+
+  min(distance(piles, one, other), 50)
+}
+
+// Each pair of these habits counts once.
+spec fn pair_points(piles: Piles, habits: [Habit], one: Habit, other: Habit) -> Int {
+  is_pair = Int(one) < Int(other) and habits.has(one) and habits.has(other)
+  if is_pair { points(piles, one, other) } else { 0 }
+}
+
+pub spec fn score(piles: Piles, habits: [Habit]) -> Int {
+  Habit.all.sum(one => Habit.all.sum(other => pair_points(piles, habits, one, other)))
 }
 
 // Adds up how far apart each pair of habits would rate these piles.
 pub fn separation(piles: Piles, habits: [Habit]) -> Int {
+  proved require habits.all_distinct(habit => habit)
+
+  claim result == score(piles, habits)
+  claim never panics
+
+  proof pigeonhole(habits, habit => habit, Habit.all)
+  proof each_pair_counts_twice(piles, habits)
+  prove every one: Habit {
+    every other: Habit {
+      points(piles, one, other) == min(one.band(piles).gap(other.band(piles)), decisive_gap)
+    }
+  }
+
   habits.sum(one => habits.sum(other => {
     min(one.band(piles).gap(other.band(piles)), decisive_gap)
   })) / 2
 }
 
 // No two rats have the same effect, or a good judge would get one useless bell after another.
+pub spec fn is_new(piles: Piles, verdicts: [Verdict]) -> Bool {
+  every verdict in verdicts { verdict.rat.piles.effect() != piles.effect() }
+}
+
 fn candidates(verdicts: [Verdict]) -> List<Piles> {
+  claim every piles: Piles { result.has(piles) == is_new(piles, verdicts) }
+
   all_piles().filter(piles => verdicts.all(verdict => verdict.rat.piles.effect() != piles.effect()))
 }
 
-// The effect is new to this player, and no other candidate would separate the contenders more.
+// The effect is new to this player, and no rat with a new effect would separate the contenders
+// more.
 pub spec fn is_most_telling(piles: Piles, verdicts: [Verdict]) -> Bool {
   habits = contenders(verdicts)
-  is_new = every verdict in verdicts { verdict.rat.piles.effect() != piles.effect() }
-  is_new and every other in candidates(verdicts) {
-    separation(other, habits) <= separation(piles, habits)
+  is_new(piles, verdicts) and every other: Piles {
+    if is_new(other, verdicts) { score(other, habits) <= score(piles, habits) }
   }
 }
 

@@ -57,14 +57,43 @@ pub fn Piles.from_rates(rings: Tens, after_bell: Tenths, after_silence: Tenths) 
 
 // Every set of piles that a rat can have.
 pub fn all_piles() -> List<Piles> {
+  claim every piles: Piles { result.has(piles) }
+
   var all = List<Piles>()
-  for rings in 1..=3 {
-    for after_bell in 1..=9 {
-      for after_silence in 1..=9 { all.push(Piles.from_rates(rings, after_bell, after_silence)) }
+  for rings in 1..4 {
+    invariant has_all_below(all, 100 * rings)
+
+    for after_bell in 1..10 {
+      invariant has_all_below(all, 100 * rings + 10 * after_bell)
+
+      for after_silence in 1..10 {
+        invariant has_all_below(all, 100 * rings + 10 * after_bell + after_silence)
+
+        all.push(Piles.from_rates(rings, after_bell, after_silence))
+      }
     }
   }
 
+  prove every piles: Piles { all.has(piles) } by { comes_from_rates(piles) }
   all
+}
+
+// The three digits of `limit` are rings and rates, as `from_rates` takes them.
+spec fn has_all_below(all: [Piles], limit: Int) -> Bool {
+  every rings: Tens {
+    every after_bell: Tenths {
+      every after_silence: Tenths {
+        if 100 * rings + 10 * after_bell + after_silence < limit {
+          all.has(Piles.from_rates(rings, after_bell, after_silence))
+        }
+      }
+    }
+  }
+}
+
+proof fn comes_from_rates(piles: Piles) {
+  claim piles
+    == Piles.from_rates(piles.rings() / 10, piles.bell_rate() / 10, piles.silence_rate() / 10)
 }
 
 pub fn Piles.count(self, kind: Episode) -> Int {

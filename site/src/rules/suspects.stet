@@ -35,7 +35,7 @@ spec fn keeps_to(habit: Habit, verdicts: [Verdict]) -> Bool {
 
 // Lists every habit, from the closest to the furthest.
 pub fn ranked(verdicts: [Verdict]) -> List<Habit> {
-  claim is_permutation(result, Habit.all)
+  claim is_permutation(result, Habit.all) and result.all_distinct(habit => habit)
   claim every i in 1..result.size {
     total_miss(result[i - 1], verdicts) <= total_miss(result[i], verdicts)
   }
@@ -74,7 +74,7 @@ pub fn still_fits(habit: Habit, verdicts: [Verdict]) -> Bool {
 pub fn fitting(verdicts: [Verdict]) -> List<Habit> {
   claim every habit: Habit { result.has(habit) == still_fits(habit, verdicts) }
   claim not result.is_empty()
-  claim result[0] == ranked(verdicts)[0]
+  claim result[0] == ranked(verdicts)[0] and result.all_distinct(habit => habit)
 
   prove still_fits(ranked(verdicts)[0], verdicts)
   ranked(verdicts).filter(habit => still_fits(habit, verdicts))
