@@ -3,9 +3,11 @@ import random
 import ./habits { Habit }
 import ./piles { Piles, Tenths, all_piles }
 import ./rat { Rat }
+import ./session { rats_per_session }
 import ./suspects { Verdict, total_miss }
 
 part proofs/casting
+part proofs/telling
 
 pub const seed_count = 1_000_000
 pub type Seed = Int where 0 <= it < seed_count
@@ -21,12 +23,16 @@ pub fn stingy_turn(seed: Seed) -> Int { 1 - useless_turn(seed) }
 
 // The same seed and answers always give the same rat, so those are all that a link has to hold.
 pub fn next_rat(seed: Seed, verdicts: [Verdict]) -> Rat {
+  proved require verdicts.size < rats_per_session
+
   claim if verdicts.size == useless_turn(seed) { result.piles.is_generous_but_useless() }
   claim if verdicts.size == stingy_turn(seed) {
     result.piles.bell_rate() <= 50 and result.piles.effect() >= 30
   }
 
-  claim if verdicts.size >= opener_count { is_most_telling(result.piles, verdicts) }
+  claim if verdicts.size >= opener_count {
+    is_most_telling(result.piles, verdicts) and tells_two_apart(result.piles, contenders(verdicts))
+  }
 
   var rng = random.stream(seed, verdicts.size)
   piles = if verdicts.size == useless_turn(seed) {
@@ -79,8 +85,8 @@ spec fn points(piles: Piles, one: Habit, other: Habit) -> Int {
 
 // Each pair of these habits counts once.
 spec fn pair_points(piles: Piles, habits: [Habit], one: Habit, other: Habit) -> Int {
-  is_pair = Int(one) < Int(other) and habits.has(one) and habits.has(other)
-  if is_pair { points(piles, one, other) } else { 0 }
+  is_counted = Int(one) < Int(other) and habits.has(one) and habits.has(other)
+  if is_counted { points(piles, one, other) } else { 0 }
 }
 
 pub spec fn score(piles: Piles, habits: [Habit]) -> Int {
@@ -127,13 +133,27 @@ pub spec fn is_most_telling(piles: Piles, verdicts: [Verdict]) -> Bool {
   }
 }
 
+// Being the best isn't enough: two of the habits have to disagree about it by 10 points or more.
+pub spec fn tells_two_apart(piles: Piles, habits: [Habit]) -> Bool {
+  any one in habits {
+    any other in habits { distance(piles, one, other) >= 10 }
+  }
+}
+
 fn most_telling(verdicts: [Verdict], edit rng: random.Rng) -> Piles {
-  claim is_most_telling(result, verdicts)
+  proved require verdicts.size < rats_per_session
+
+  claim is_most_telling(result, verdicts) and tells_two_apart(result, contenders(verdicts))
+  claim never panics
 
   habits = contenders(verdicts)
+  proof a_telling_rat_is_left(habits, verdicts)
   var shuffled = candidates(verdicts)
 
   // The shuffle breaks ties, so that two people with one habit meet different rats.
   rng.shuffle(edit shuffled)
-  shuffled.max_by(piles => separation(piles, habits)) else panic("every effect has been seen")
+  best =
+    shuffled.max_by(piles => separation(piles, habits)) else panic("every effect has been seen")
+  proof some_pair_is_apart(best, habits)
+  best
 }

@@ -76,7 +76,10 @@ pub fn Session.move_on(edit self) {
   claim if old @stage is :reviewing {
     match @stage {
       :watching(rat, seen) => seen == 0
-        and (@verdicts.size < casting.opener_count or casting.is_most_telling(rat.piles, @verdicts))
+        and if @verdicts.size >= casting.opener_count {
+          casting.is_most_telling(rat.piles, @verdicts)
+            and casting.tells_two_apart(rat.piles, casting.contenders(@verdicts))
+        }
       :reviewing => false
       :finished => true
     }
