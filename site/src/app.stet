@@ -7,11 +7,18 @@ import ./art/props { Bell }
 import ./playback
 import ./report/report { Report }
 import ./report/sharing { Sharing }
+import ./rules/beats { Beat }
+import ./rules/link
+import ./rules/session { Session }
 import ./screens/review { Review }
 import ./screens/shared { Shared }
 import ./screens/watch { Watch }
 import ./sitting
 import ./sound
+
+// No handler or task counts an episode except by playing its beats. A shared report is replayed in
+// a session of its own.
+claim never uses Session.see_episode except [Beat.advance, link.replay]
 
 view Page() {
   live shared_code = router.query("report")

@@ -1,5 +1,5 @@
 import test_tabs { css, open_tab, wait }
-import ./player { note_episodes, number, open_game, play_rat, rate, skip_rat, tally }
+import ./player { note_episodes, number, open_game, play_rat, rate, skip_rat, tally, watch_rat }
 
 with test_tabs
 
@@ -21,6 +21,26 @@ test "a reload goes on from the same episode, and the truth is still what was se
   expect noted.size == 40
   expect tab.texts(css(".figures dd")).map(number) == [25, tally(noted).effect()]
   expect tab.texts(css(".pile-label"))[0] == "Bell, treat: {tally(noted).bell_treat}"
+}
+
+// Back can restore a page whose tab has since played on, in another copy of the page.
+test "if the saved session moves on in mid-episode, what's counted is still what's shown" {
+  tab = open_game()
+  noted = watch_rat(tab)
+  saved = tab.stored(:tab, "session") else panic("nothing was saved")
+  tab.store(:tab, "session", saved.replace(",40]", ",0]"))
+  tab.reload()
+  tab.click("Watch Pip")
+  wait(300ms)
+  tab.click("Pause")
+  expect tab.count(css(".caption")) == 1
+
+  other = noted.find_where(it => it != noted[0]) else panic("the episodes are all alike")
+  tab.store(:tab, "session", saved.replace(",40]", ",{other}]"))
+  tab.click("Step")
+  wait(1s)
+  expect tab.is_visible("{other + 1} of 40 episodes seen")
+  expect tab.texts(css(".caption")).join(" ") == noted[other]
 }
 
 test "two tabs play their own sessions at the same time" {

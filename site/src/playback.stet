@@ -1,7 +1,6 @@
 // Plays a rat's episodes a beat at a time. A pause keeps its beat, so none is shown twice or lost.
 import router
-import ./art/scene { Pose }
-import ./rules/piles { Episode }
+import ./rules/beats { Beat }
 import ./sitting
 import ./sound
 
@@ -11,31 +10,20 @@ pub table Pace | title: Str | percent: Int {
   fast         | "Fast"     | 65
 }
 
-type Beat = rest | action(Episode) | outcome(Episode)
 type Mode = unstarted | playing | stepping | paused
 
 pub var pace = Pace.brisk
 var beat = Beat.rest
 var mode = Mode.unstarted
 
-live upcoming: Episode? = match sitting.session.stage {
-  :watching(rat, seen) => rat.episodes.get(seen)
-  else => none
-}
-
 // After a reload, a rat that's half watched is paused.
 pub live has_started =
   @mode != :unstarted or (sitting.session.stage is :watching(_, seen) and seen > 0)
 
 pub live is_playing = @mode == :playing
-pub live is_over = @beat == :rest and @upcoming is none
-pub live on_show: Episode? = if @beat is :outcome(episode) { episode } else { none }
-
-pub live pose = match @beat {
-  :rest => Pose {}
-  :action(episode) => Pose { rings: episode.has_bell }
-  :outcome(episode) => Pose { rings: episode.has_bell, is_fed: episode.has_treat }
-}
+pub live is_over = @beat == :rest and beats.upcoming(sitting.session) is none
+pub live on_show = @beat.on_show(sitting.session)
+pub live pose = @beat.pose(sitting.session)
 
 pub fn set_pace(chosen: Pace) { @pace = chosen }
 
@@ -51,32 +39,22 @@ pub fn pause() {
 // Plays on to the next outcome, and holds it there.
 pub fn step() {
   sound.wake()
-  if @beat is :outcome(_) { advance() }
+  if @beat == :outcome { advance() }
   @mode = :stepping
 }
 
 // A treat stays for just as long as an empty dish, and a ring for as long as a silence.
 table length(of: Beat) -> Duration {
-  :rest       => 160ms
-  :action(_)  => 300ms
-  :outcome(_) => 490ms
+  :rest    => 160ms
+  :action  => 300ms
+  :outcome => 490ms
 }
 
 fn advance() {
-  match @beat {
-    :rest => {
-      episode = @upcoming else return
-      @beat = :action(episode)
-      if episode.has_bell { sound.ring() }
-    }
-    :action(episode) => {
-      @beat = :outcome(episode)
-      sitting.see_episode()
-      if episode.has_treat { sound.plop() }
-      if @mode == :stepping { @mode = :paused }
-    }
-    :outcome(_) => @beat = :rest
-  }
+  @beat = sitting.advance(@beat)
+  if @beat == :action and @pose.rings == true { sound.ring() }
+  if @pose.is_fed == true { sound.plop() }
+  if @beat == :outcome and @mode == :stepping { @mode = :paused }
 }
 
 task rewind_for_each_rat {

@@ -1,5 +1,6 @@
 // Holds the session that's being played, and keeps it across a reload.
 import storage
+import ./rules/beats { Beat }
 import ./rules/casting
 import ./rules/piles { Effect }
 import ./rules/session { Session }
@@ -12,7 +13,8 @@ live saved = storage.slot("session", @first_session, area: :tab)
 
 pub live session = @saved.value
 
-pub fn see_episode() { @saved.change(it => it.see_episode()) }
+// Returns the next beat, and counts an episode if that beat is its outcome.
+pub fn advance(beat: Beat) -> Beat { @saved.change(it => beat.advance(edit it)) }
 
 pub fn rate(rating: Effect) {
   @saved.change(it => it.rate(rating))

@@ -1,10 +1,8 @@
 // The box, with its bell, its jar of treats and its rat. Classes set the pose, and scene.css moves
 // it.
+import ../rules/beats { Pose }
 import ./cast { Character, Head }
 import ./props { Bell, Cheese }
-
-// Each is none until that half of the episode has happened.
-pub data Pose { rings: Bool? = none, is_fed: Bool? = none }
 
 pub view Scene(character: Character, pose: Pose) {
   live is_tugging = pose.rings == true and pose.is_fed is none

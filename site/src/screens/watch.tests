@@ -1,5 +1,8 @@
-import test_tabs { css, wait }
+import json
+import random
+import test_tabs { BrowserTab, css, wait }
 import ../player { note_episodes, open_game, play_rat }
+import ../rules/session { Session }
 
 with test_tabs
 
@@ -45,6 +48,53 @@ test "pausing at any moment neither repeats an episode nor drops one" {
 
   note_episodes(tab, 30s, edit noted)
   expect noted.size == 40
+}
+
+type Interruption = toggle | step | fast | hide | reload | cancel_start_over
+
+fn interrupt(tab: BrowserTab, interruption: Interruption) {
+  match interruption {
+    :toggle => tab.click(css("button.toggle"))
+    :step => tab.click("Step")
+    :fast => tab.click("Fast")
+    :hide => {
+      tab.hide()
+      tab.show()
+    }
+    :reload => tab.reload()
+    :cancel_start_over => {
+      tab.click("Start over")
+      tab.click("Cancel")
+    }
+  }
+}
+
+test "however a rat is interrupted, the outcomes that appear are its 40 episodes, in order" {
+  set_time_limit(120s)
+  var rng = random.new(each(0..2))
+  tab = open_game()
+  tab.click("Watch Pip")
+  wait(700ms)
+  saved = tab.stored(:tab, "session") else panic("nothing was saved")
+  :watching(rat, _) = json.decode<Session>(saved).stage else panic("no rat is being watched")
+
+  var shown = List<Text>(), was_showing = false
+  while shown.size < 40 {
+    if not shown.is_empty() and rng.below(4) == 0 {
+      interrupt(tab, Interruption.all[rng.below(Interruption.all.size)])
+    } else {
+      // This is shorter than any beat, so none can pass unnoticed.
+      wait(90ms)
+    }
+
+    captions = tab.texts(css(".caption"))
+    if captions.size == 2 and not was_showing { shown.push(captions.join("_").lower_ascii()) }
+    was_showing = captions.size == 2
+    expect tab.texts(css(".counter")) == ["{shown.size} of 40 episodes seen"]
+    if rng.below(2) == 0 and tab.is_visible("Resume") { tab.click("Resume") }
+  }
+
+  expect shown == rat.episodes.map(episode => "{episode.name}")
 }
 
 test "Step plays one episode and holds it, even if it's pressed twice" {
