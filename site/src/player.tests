@@ -76,3 +76,29 @@ pub fn play_session(tab: BrowserTab, judge: fn(Tally) -> Int) -> List<Tally> {
 
   rats
 }
+
+// Reads the kind and position of each card in a part of the page, in the order that they're drawn.
+pub fn cards(tab: BrowserTab, inside: Str) -> List<(Text, Int, Int)> {
+  List.filled_by(tab.count(css("{inside} .episode")), index => {
+    card = css("{inside} .sorting > :nth-child({index + 2})")
+    kind = (tab.attribute(card, "class") else "").replace("episode ", "")
+    style = tab.attribute(card, "style") else ""
+    numbers =
+      style.replace("px", " ").replace(":", " ").words().list().filter_map(it => it.to_int())
+    (kind, numbers[0], numbers[1])
+  })
+}
+
+// Rings are above silences, treats are to the left of empty dishes, and no card hides another.
+pub fn are_in_piles(drawn: [(Text, Int, Int)]) -> Bool {
+  for (kind, x, y) in drawn {
+    for (other, other_x, other_y) in drawn {
+      if kind.starts_with("bell") and other.starts_with("silence") and y >= other_y { return false }
+      if other == kind.replace("treat", "nothing") and other != kind and x >= other_x {
+        return false
+      }
+    }
+  }
+
+  Set.of(drawn.map(((_, x, y)) => (x, y))).size == 40
+}

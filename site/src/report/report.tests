@@ -1,5 +1,6 @@
 import test_tabs { BrowserTab, css, open_tab }
-import ../player { Tally, number, open_game, play_session }
+import ../player { Tally, are_in_piles, cards, number, open_game, play_session }
+import ../rules/piles { Episode }
 
 with test_tabs
 
@@ -90,6 +91,26 @@ test "each habit's chart has its own bands, the player's answers, and the total 
   expect tab.texts(css(".experimenter .missed")) == ["Missed by {missed} points in all"]
 }
 
+test "each dotted line runs from an answer to the nearer end of its bar" {
+  tab = open_tab("/?report=4812_55_-10_0_30_80_-45")
+
+  // The effects are 0, 40, -80, -70, 10 and -10.
+  expect dotted_lines(tab, "experimenter")
+    == [(55, 0), (-10, 20), (0, -40), (30, -35), (80, 10), (-45, -10)]
+
+  // The first answer is inside its bar of 30 to 60, so its line has no length.
+  expect dotted_lines(tab, "bell_watcher")
+    == [(55, 55), (-10, 0), (0, -40), (30, -40), (80, -30), (-45, -45)]
+  expect tab.texts(css(".bell_watcher .missed")) == ["Missed by {10 + 40 + 70 + 110} points in all"]
+}
+
+fn dotted_lines(tab: BrowserTab, habit: Str) -> List<(Int, Int)> {
+  List.filled_by(6, turn => {
+    line = ".{habit} g:nth-of-type({turn + 1}) .miss"
+    (rating_at(measure(tab, line, "y1")), rating_at(measure(tab, line, "y2")))
+  })
+}
+
 fn measure(tab: BrowserTab, selector: Str, name: Str) -> F64 {
   tab.attribute(css(selector), name)?.to_float() else panic("{selector} has no {name}")
 }
@@ -126,6 +147,24 @@ test "two habits that both fit are both named" {
   expect tab.texts(css("h1")) == ["You judge like an Experimenter or a Scorekeeper."]
   expect tab.texts(css(".fits h3")) == ["Experimenter", "Scorekeeper"]
   expect tab.has_text(css(".diagnosis"), "You treat the silences as a control group.")
+}
+
+test "the useless and stingy bells have their cards in four piles, under their counts" {
+  set_time_limit(120s)
+  tab = open_tab("/?report=4812_55_-10_0_30_80_-45")
+  for (title, nth, counts) in [
+    ("Generous, but useless", 1, [24, 6, 8, 2]),
+    ("Stingy, but it works", 2, [5, 5, 3, 27]),
+  ] {
+    exhibit = ".pair > :nth-child({nth})"
+    expect tab.texts(css("{exhibit} h3")) == [title]
+    expect tab.is_visible(css("{exhibit} .notes"))
+    expect tab.texts(css("{exhibit} .pile-label tspan")).map(number) == counts
+
+    drawn = cards(tab, exhibit)
+    expect Episode.all.map(pile => drawn.count(card => card.0 == pile.name)) == counts
+    expect are_in_piles(drawn)
+  }
 }
 
 test "the useless bell is found when it came second" {

@@ -1,5 +1,7 @@
 import test_tabs { BrowserTab, css, wait }
-import ../player { number, open_game, play_rat, rate, skip_rat, tally, watch_rat }
+import ../player {
+  are_in_piles, cards, number, open_game, play_rat, rate, skip_rat, tally, watch_rat,
+}
 
 with test_tabs
 
@@ -36,39 +38,22 @@ test "the first bell is shown up as useless" {
   expect tab.has_text(css(".appraisal"), "You rated it 55 points too high.")
 }
 
-// Reads each card's kind and position, in the order that they're drawn.
-fn cards(tab: BrowserTab) -> List<(Text, Int, Int)> {
-  List.filled_by(tab.count(css(".episode")), index => {
-    card = css(".sorting > :nth-child({index + 2})")
-    kind = (tab.attribute(card, "class") else "").replace("episode ", "")
-    style = tab.attribute(card, "style") else ""
-    numbers =
-      style.replace("px", " ").replace(":", " ").words().list().filter_map(it => it.to_int())
-    (kind, numbers[0], numbers[1])
-  })
-}
-
 test "the cards come up in the order that they were seen, and then go into four piles" {
   set_time_limit(120s)
   tab = open_game()
   noted = watch_rat(tab)
   tab.click("Lock it in")
-  in_reading_order = cards(tab).sorted_by(((_, x, y)) => (y, x)).map(card => card.0)
+  in_reading_order = cards(tab, ".bench").sorted_by(((_, x, y)) => (y, x)).map(card => card.0)
   expect in_reading_order == noted.map(it => it.lower_ascii().replace(" ", "_"))
   expect not tab.is_visible(css(".notes"))
 
   wait(3s)
   expect tab.is_visible(css(".notes"))
-  sorted = cards(tab)
-  for (kind, x, y) in sorted {
-    for (other, other_x, other_y) in sorted {
-      if kind.starts_with("bell") and other.starts_with("silence") { expect y < other_y }
-      if other == kind.replace("treat", "nothing") and other != kind { expect x < other_x }
-    }
-  }
+  expect are_in_piles(cards(tab, ".bench"))
 
   tab.click("As you saw them")
-  expect cards(tab).sorted_by(((_, x, y)) => (y, x)).map(card => card.0) == in_reading_order
+  expect cards(tab, ".bench").sorted_by(((_, x, y)) => (y, x)).map(card => card.0)
+    == in_reading_order
 }
 
 test "a double click on the rating's button neither rates twice nor skips the piles" {
