@@ -27,6 +27,12 @@ pub type Session {
   claim if @stage is :watching(rat, _) and @verdicts.size == useless_turn(@seed) {
     rat.piles.is_generous_but_useless()
   }
+  // No answer is ever changed or dropped, by any method, and the seed stays what a link will hold.
+  claim every method {
+    @seed == old @seed
+      and @verdicts.size >= (old @verdicts).size
+      and @verdicts[..(old @verdicts).size] == old @verdicts
+  }
 
 pub Stage is Json
 pub Session is Json
@@ -93,12 +99,15 @@ pub fn Session.move_on(edit self) {
   }
 }
 
-// Said plainly, in the counts of episodes: a finished session has a bell that made no difference.
+// Said plainly, in the counts of episodes: a finished session has a bell that made no difference,
+// though a treat followed 70% of its rings or more.
 pub proof fn has_a_useless_bell(session: Session) {
   claim if session.stage is :finished {
-    any verdict in session.verdicts {
+    any verdict in session.verdicts[..2] {
       piles = verdict.rat.piles
-      piles.bell_treat * piles.silences() == piles.silence_treat * piles.rings()
+      (a, b) = (piles.bell_treat, piles.bell_nothing)
+      (c, d) = (piles.silence_treat, piles.silence_nothing)
+      a * (c + d) == c * (a + b) and 10 * a >= 7 * (a + b)
     }
   }
 }
