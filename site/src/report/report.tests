@@ -60,6 +60,31 @@ test "someone who gets every bell right heeds every pile" {
   expect tab.texts(css(".faith h2")) == ["The generous bell didn't fool you."]
 }
 
+test "each habit's report has its own question and sketch" {
+  (code, title, question, sketch) = each(
+    ("60_10_15_0_0_5", "Collector", "a ring and a treat come together?", "Every coincidence"),
+    ("60_0_-80_-40_80_-80", "Bell Watcher", "When the bell rang", "You judge the rings fairly"),
+    ("50_25_-70_85_80_-90", "Treat Tracer", "When a treat came", "You start from the treats"),
+    ("60_-60_-40_-75_-25_45", "Optimist", "plenty of treats", "When times are good"),
+    ("30_60_-25_-45_10_-10", "Scorekeeper", "agree with the bell", "You use all four piles"),
+    ("0_40_10_-10_-20_20", "Experimenter", "likelier after a ring", "a control group"),
+  )
+  tab = open_tab("/?report=4812_{code}")
+  expect tab.texts(css(".fits h3")) == [title] and tab.has_text(css("h1"), title)
+  expect tab.has_text(css(".diagnosis blockquote"), question)
+  expect tab.has_text(css(".fits .question"), question)
+  expect tab.has_text(css(".diagnosis .lead"), sketch)
+}
+
+test "each pile's verdict is beside that pile's card" {
+  tab = open_tab("/?report=4812_50_25_-70_85_80_-90")
+  tiles = [1, 2, 3, 4].map(nth => ".attention li:nth-child({nth})")
+  expect tiles.map(tile => tab.count(css("{tile} .rung")) > 0) == [true, true, false, false]
+  expect tiles.map(tile => tab.count(css("{tile} .fed")) > 0) == [true, false, true, false]
+  expect tab.texts(css(".attention .ignored h3")) == ["Bell, nothing", "Silence, nothing"]
+  expect tab.texts(css(".blind-spot"))[0].starts_with("You watched 240 episodes")
+}
+
 test "someone who never moves the slider isn't given a habit" {
   set_time_limit(120s)
   tab = open_game()
@@ -104,6 +129,22 @@ test "each dotted line runs from an answer to the nearer end of its bar" {
   expect tab.texts(css(".bell_watcher .missed")) == ["Missed by {10 + 40 + 70 + 110} points in all"]
 }
 
+test "a chart's scale, its rats' names and its description match its marks" {
+  tab = open_tab("/?report=4812_55_-10_0_30_80_-45")
+  expect tab.texts(css(".experimenter svg > text")) == ["+100", "0", "−100"]
+  for nth, level in [100, 0, -100] {
+    grid = ".experimenter .grid:nth-of-type({nth + 1})"
+    expect ["y1", "y2"].map(end => rating_at(measure(tab, grid, end))) == [level, level]
+  }
+
+  expect tab.texts(css(".experimenter g text"))
+    == ["Pip", "Mabel", "Otto", "Juniper", "Basil", "Clover"]
+  expect tab.attribute(css(".experimenter svg"), "aria-label")
+    == "Pip: 0 to 0, and you said +55. Mabel: +20 to +40, and you said −10. "
+      + "Otto: −80 to −40, and you said 0. Juniper: −70 to −35, and you said +30. "
+      + "Basil: +5 to +10, and you said +80. Clover: −10 to −5, and you said −45."
+}
+
 fn dotted_lines(tab: BrowserTab, habit: Str) -> List<(Int, Int)> {
   List.filled_by(6, turn => {
     line = ".{habit} g:nth-of-type({turn + 1}) .miss"
@@ -142,10 +183,28 @@ test "the table has each rat's counts, and sorts by number" {
   expect tab.texts(css(".record .truth")).map(number) == rats.map(rat => rat.effect()).sorted()
 }
 
+test "the table's figures are under the right headings, and beside the right rats" {
+  tab = open_tab("/?report=4812_55_-10_0_30_80_-45")
+  expect tab.texts(css(".record thead th")) == [
+    "Rat",
+    "Bell, treat",
+    "Bell, nothing",
+    "Silence, treat",
+    "Silence, nothing",
+    "True effect",
+    "You said",
+    "Picked",
+  ]
+  expect tab.texts(css(".record .rat")) == ["Pip", "Mabel", "Otto", "Juniper", "Basil", "Clover"]
+  expect tab.texts(css(".record tbody tr:nth-child(2) > *"))[1..7].map(number)
+    == [5, 5, 3, 27, 40, -10]
+}
+
 test "two habits that both fit are both named" {
   tab = open_tab("/?report=719600_10_25_-20_15_-30_5")
   expect tab.texts(css("h1")) == ["You judge like an Experimenter or a Scorekeeper."]
   expect tab.texts(css(".fits h3")) == ["Experimenter", "Scorekeeper"]
+  expect tab.has_text(css(".diagnosis"), "The Experimenter is as close as any")
   expect tab.has_text(css(".diagnosis"), "You treat the silences as a control group.")
 }
 
@@ -159,6 +218,8 @@ test "the useless and stingy bells have their cards in four piles, under their c
     exhibit = ".pair > :nth-child({nth})"
     expect tab.texts(css("{exhibit} h3")) == [title]
     expect tab.is_visible(css("{exhibit} .notes"))
+    expect tab.texts(css("{exhibit} dt")) == ["You said", "True effect"]
+    expect tab.count(css("{exhibit} .same")) == if nth == 1 { 1 } else { 0 }
     expect tab.texts(css("{exhibit} .pile-label tspan")).map(number) == counts
 
     drawn = cards(tab, exhibit)

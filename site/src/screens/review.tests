@@ -25,7 +25,18 @@ test "each rat's figures come from the episodes that were on the screen" {
     expect tab.texts(css(".rate")) == ["{seen.bell_rate()}%", "{seen.silence_rate()}%"]
     expect tab.attribute(css(".rate:first-child rect"), "width")
       == "{seen.bell_rate() / 10 * 58 - 6}"
+    expect tab.attribute(css(".rate:nth-child(2) rect"), "width")
+      == "{seen.silence_rate() / 10 * 58 - 6}"
     expect tab.texts(css(".difference")).map(number) == [seen.effect()].filter(it => it != 0)
+    expect tab.attribute(css(".sorting"), "aria-label") == tab.texts(css(".pile-label")).join(". ")
+    if seen.effect() != 0 {
+      expect tab.texts(css("h1"))[0].ends_with(if seen.effect() > 0 { "helps." } else { "hurts." })
+
+      // The difference continues the shorter bar.
+      shorter = ".rate:nth-child({if seen.effect() > 0 { 2 } else { 1 }}) rect"
+      expect corner(tab, ".difference rect").1 == corner(tab, shorter).1
+    }
+
     tab.click(if turn < 5 { "Next rat" } else { "See your report" })
   }
 }

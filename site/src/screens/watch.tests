@@ -31,6 +31,7 @@ test "the drawing does what its captions say" {
     captions = tab.texts(css(".caption"))
     expect (tab.count(css(".peal")) == 1) == (captions[0] == "Bell")
     expect (tab.count(css(".treat")) == 1) == (captions[1] == "Treat")
+    expect tab.texts(css(".panel [role=status]")) == ["{captions[0]}, {captions[1].lower_ascii()}"]
   }
 }
 
