@@ -74,6 +74,7 @@ pub spec fn distance(piles: Piles, one: Habit, other: Habit) -> Int {
   one.band(piles).gap(other.band(piles))
 }
 
+// No gap counts for more than 50 points.
 spec fn points(piles: Piles, one: Habit, other: Habit) -> Int {
   opaque
 
@@ -89,6 +90,7 @@ spec fn pair_points(piles: Piles, habits: [Habit], one: Habit, other: Habit) -> 
   if is_counted { points(piles, one, other) } else { 0 }
 }
 
+// This is what `separation` has to give, whatever order the habits are listed in.
 pub spec fn score(piles: Piles, habits: [Habit]) -> Int {
   Habit.all.sum(one => Habit.all.sum(other => pair_points(piles, habits, one, other)))
 }
@@ -102,11 +104,6 @@ pub fn separation(piles: Piles, habits: [Habit]) -> Int {
 
   proof pigeonhole(habits, habit => habit, Habit.all)
   proof each_pair_counts_twice(piles, habits)
-  prove every one: Habit {
-    every other: Habit {
-      points(piles, one, other) == min(one.band(piles).gap(other.band(piles)), decisive_gap)
-    }
-  }
 
   habits.sum(one => habits.sum(other => {
     min(one.band(piles).gap(other.band(piles)), decisive_gap)

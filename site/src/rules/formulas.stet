@@ -59,7 +59,6 @@ pub proof fn pulls_follow_the_formulas(habit: Habit, pile: Episode, counts: Coun
     :ignored => now.above * was.below == was.above * now.below
   } by {
     cases habit
-    cases pile
   }
 }
 

@@ -30,16 +30,8 @@ pub fn in_piles(rat: Rat, index: Int) -> Place {
   left = if episode.has_treat { 0 } else { rate * columns / 100 }
   earlier = rat.episodes[..index].count(other => other == episode)
   prove earlier < rat.episodes.count(other => other == episode)
-  prove earlier < rat.piles.count(episode) by { cases episode }
   prove rate % 10 == 0 and 1 <= depth <= 3
-  prove 10 * rat.piles.count(episode)
-      == depth * (if episode.has_treat { rate } else { 100 - rate }) by {
-    cases episode
-  }
-
-  prove 10 * (earlier / depth) < (if episode.has_treat { rate } else { 100 - rate }) by {
-    cases depth
-  }
+  prove 10 * (earlier / depth) < (if episode.has_treat { rate } else { 100 - rate })
 
   Place { column: left + earlier / depth, row: top + earlier % depth }
 }

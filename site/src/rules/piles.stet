@@ -61,11 +61,7 @@ pub fn all_piles() -> List<Piles> {
 
   var all = List<Piles>()
   for rings in 1..4 {
-    invariant has_all_below(all, 100 * rings)
-
     for after_bell in 1..10 {
-      invariant has_all_below(all, 100 * rings + 10 * after_bell)
-
       for after_silence in 1..10 {
         invariant has_all_below(all, 100 * rings + 10 * after_bell + after_silence)
 

@@ -76,6 +76,8 @@ pub fn fitting(verdicts: [Verdict]) -> List<Habit> {
   claim not result.is_empty()
   claim result[0] == ranked(verdicts)[0] and result.all_distinct(habit => habit)
 
+  // The filter starts from every habit, and keeps the closest.
+  prove every habit: Habit { ranked(verdicts).has(habit) }
   prove still_fits(ranked(verdicts)[0], verdicts)
   ranked(verdicts).filter(habit => still_fits(habit, verdicts))
 }
@@ -120,11 +122,9 @@ pub proof fn a_kept_habit_is_found(habit: Habit, verdicts: [Verdict]) {
   if verdicts.is_empty() { return }
   if is_flat {
     prove flat_miss(verdicts[0].rating, verdicts) == 0
-    prove every other: Habit { not explains(other, verdicts) }
   } else if keeps_to(habit, verdicts) {
     prove total_miss(habit, verdicts) == 0
     prove every flat: Effect { flat_miss(flat, verdicts) > 0 }
-    prove explains(habit, verdicts)
   }
 }
 

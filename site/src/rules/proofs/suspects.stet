@@ -41,9 +41,8 @@ proof fn downhill_leads_to_an_answer(flat: Int, step: Int, verdicts: [Verdict]) 
 
   decreases max(0, 101 - flat * step)
 
-  if flat * step > 100 {
-    rises_past_the_scale(flat, step, verdicts)
-  } else if verdicts.all(verdict => verdict.rating != flat) {
+  // Past the end of the scale, every step is uphill.
+  if flat * step <= 100 and verdicts.all(verdict => verdict.rating != flat) {
     is_straight_between_answers(flat, verdicts)
     downhill_leads_to_an_answer(flat + step, step, verdicts)
   }
@@ -54,10 +53,4 @@ proof fn is_straight_between_answers(flat: Int, verdicts: [Verdict]) {
 
   claim flat_miss(flat - 1, verdicts) + flat_miss(flat + 1, verdicts)
     == 2 * flat_miss(flat, verdicts)
-}
-
-proof fn rises_past_the_scale(flat: Int, step: Int, verdicts: [Verdict]) {
-  require (step == 1 and flat > 100) or (step == -1 and flat < -100)
-
-  claim flat_miss(flat, verdicts) == flat_miss(flat - step, verdicts) + verdicts.size
 }

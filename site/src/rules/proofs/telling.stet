@@ -55,9 +55,6 @@ type Examples { by_mask: List<List<Piles>> }
 fn find_examples() -> Examples {
   var by_mask = List<List<Piles>>()
   for mask in 0..64 {
-    invariant by_mask.size == mask
-    invariant every done, rats in by_mask { rats.size >= 6 and are_telling(rats, group(done)) }
-
     rats = telling_rats(group(mask))
     if rats.size < 6 {
       panic("a session could run out of rats that tell these habits apart")
