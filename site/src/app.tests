@@ -1,3 +1,4 @@
+import json
 import test_tabs { css, open_tab, wait }
 import ./player { note_episodes, number, open_game, play_rat, rate, skip_rat, tally, watch_rat }
 
@@ -82,6 +83,21 @@ test "a saved rat whose episodes don't match its piles is thrown away" {
   skip_rat(tab)
   saved = tab.stored(:tab, "session") else panic("nothing was saved")
   tab.store(:tab, "session", saved.replace("\"bell_nothing\",", "\"bell_treat\","))
+  tab.reload()
+  expect tab.is_visible("Cause, or coincidence?")
+}
+
+test "a saved session whose useless bell is out of its place is thrown away" {
+  tab = open_game()
+
+  // An odd seed has the useless bell second, so an even one can't go with a stingy first rat.
+  var stingy_first = Session(1)
+  stingy_first.see_episode()
+  saved = json.encode(stingy_first)
+  tab.store(:tab, "session", saved)
+  tab.reload()
+  expect tab.is_visible("1 of 40 episodes seen")
+  tab.store(:tab, "session", saved.replace("\"seed\":1,", "\"seed\":2,"))
   tab.reload()
   expect tab.is_visible("Cause, or coincidence?")
 }
