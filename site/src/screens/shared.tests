@@ -1,5 +1,6 @@
 import test_tabs { css, open_tab, wait }
 import ../player { open_game, play_session }
+import ../rules/link
 
 with test_tabs
 
@@ -51,4 +52,12 @@ test "a link that's been cut short says so" {
   expect tab.is_visible("That link doesn't hold a report.")
   tab.click("Play it yourself")
   expect tab.is_visible("Watch Pip")
+}
+
+test "a link that has lost only its last digit says so too" {
+  code = link.code_for(link.replay("4812_50_25_-70_85_80_-90") else panic("the link was refused"))
+  tab = open_tab("/?report={code}")
+  expect tab.texts(css(".record .you")).last() == "−90"
+  tab.visit("/?report={code.first_bytes(code.size - 1)}")
+  expect tab.texts(css("h1")) == ["That link doesn't hold a report."]
 }
