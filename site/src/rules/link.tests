@@ -1,4 +1,7 @@
-test "a link gives back the very session that it was made from" (seed: Seed, ratings: [Effect; 6]) {
+import json
+import ./piles { Piles }
+
+fn play(seed: Seed, ratings: [Effect]) -> Session {
   var session = Session(seed)
   for rating in ratings {
     for _ in 0..40 { session.see_episode() }
@@ -7,9 +10,42 @@ test "a link gives back the very session that it was made from" (seed: Seed, rat
     session.move_on()
   }
 
+  session
+}
+
+test "a link gives back the very session that it was made from" (seed: Seed, ratings: [Effect; 6]) {
+  session = play(seed, ratings)
   expect session.stage is :finished
   expect replay(code_for(session)) == session
 }
+
+test "however a link is cut or mistyped, it shows its player's report or none" (
+  seed: Seed,
+  ratings: [Effect; 6],
+  place: u16,
+) {
+  session = play(seed, ratings)
+  code = code_for(session)
+  at = Int(place) % code.size
+  (before, after) = (code[..at], code[at + 1..])
+  typos = ["", "5", "-", "_", "{code[at..at + 1]}0"].map(typed => "{before}{typed}{after}")
+  cuts = List.filled_by(code.size, size => "{code[..size]}")
+  for damaged in cuts + typos {
+    shown = replay(damaged)
+    expect shown is none or shown == session
+  }
+}
+
+// A saved session may have been dealt by another version of the page.
+test "a link never shows other rats than its player saw" (seed: Seed, ratings: [Effect; 6]) {
+  session = play(seed, ratings)
+  dealt_otherwise =
+    json.encode(session).replace("\"seed\":{seed},", "\"seed\":{(seed + 2) % 1000},")
+  saved = json.decode<Session>(dealt_otherwise)
+  if replay(code_for(saved)) is some(shown) { expect piles_of(shown) == piles_of(saved) }
+}
+
+fn piles_of(session: Session) -> List<Piles> { session.verdicts.map(verdict => verdict.rat.piles) }
 
 test "a damaged link is refused" {
   code = each(
