@@ -1,16 +1,29 @@
 // Packs a finished session into a few characters, for a link to its report.
+import crc
 import ./casting { Seed }
-import ./piles { Effect, episodes_per_rat }
+import ./piles { Effect, Episode, episodes_per_rat }
 import ./session { Session, rats_per_session }
 
-// The code is the seed and then each rating, as in "4812_55_-10_0_30_80_-45".
+// The code is a checksum, the seed and each rating, as in "3a9ccb6c.4812_55_-10_0_30_80_-45". The
+// checksum comes first, so that a link that's been cut short can't pass for one that has none.
 pub fn code_for(session: Session) -> Text {
-  "{session.seed}_{session.verdicts.map(verdict => "{verdict.rating}").join("_")}"
+  answers = "{session.seed}_{session.verdicts.map(verdict => "{verdict.rating}").join("_")}"
+  counts =
+    session.verdicts.flat_map(verdict => Episode.all.map(pile => "{verdict.rat.piles.count(pile)}"))
+  "{crc.crc32(0, "{answers} {counts.join(" ")}").hex(8)}.{answers}"
+}
+
+// Refuses a code unless it gives the answers and the piles that it was made from. The first links
+// had no checksum, and are taken as they come.
+pub fn replay(code: Str) -> Session? {
+  answers = code.cut('.').1 else return play_answers(code)
+  session = try play_answers(answers)
+  if code_for(session) == code { session } else { none }
 }
 
 // Plays the session again, so a link can only show rats that its answers would really have met.
-pub fn replay(code: Str) -> Session? {
-  parts = code.split('_').list()
+fn play_answers(answers: Str) -> Session? {
+  parts = answers.split('_').list()
   if parts.size != 1 + rats_per_session { return none }
 
   var session = Session(try Seed.of(try parts[0].to_int()))

@@ -70,3 +70,18 @@ test "an old link still has the same rats" {
   expect dealt.map(piles => piles.bell_rate()) == [80, 50, 10, 10, 20, 10]
   expect dealt.map(piles => piles.effect()) == [0, 40, -80, -70, 10, -10]
 }
+
+// Each checksum covers all six rats' piles. If this fails, links that have been sent are refused.
+test "links that have been sent still open" {
+  code = each(
+    "3a9ccb6c.4812_55_-10_0_30_80_-45",
+    "13bd1ade.4812_60_10_15_0_0_5",
+    "fbbc81df.4812_50_25_-70_85_80_-90",
+    "667937ab.0_0_40_10_-10_-20_20",
+    "aa833df3.1_15_70_0_0_0_0",
+    "702032f1.77_-20_60_-80_-40_80_-80",
+    "5d2164e9.719600_10_25_-20_15_-30_5",
+    "500ac0df.999999_-60_60_-40_-75_-25_45",
+  )
+  expect replay(code) is not none
+}
