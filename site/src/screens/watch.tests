@@ -109,6 +109,20 @@ test "Step plays one episode and holds it, even if it's pressed twice" {
   expect tab.is_visible("2 of 40 episodes seen") and tab.is_visible("Resume")
 }
 
+test "Step doesn't take away an outcome that has only just appeared" {
+  tab = open_game()
+  tab.click("Watch Pip")
+  wait(470ms)
+  expect tab.is_visible("1 of 40 episodes seen") and tab.count(css(".caption")) == 2
+  tab.click("Step")
+  wait(400ms)
+  expect tab.is_visible("1 of 40 episodes seen") and tab.count(css(".caption")) == 2
+
+  // The press isn't lost.
+  wait(10s)
+  expect tab.is_visible("2 of 40 episodes seen") and tab.is_visible("Resume")
+}
+
 test "a hidden tab pauses, and stays paused when it comes back" {
   tab = open_game()
   tab.click("Watch Pip")
