@@ -98,6 +98,33 @@ test "however a rat is interrupted, the outcomes that appear are its 40 episodes
   expect shown == rat.episodes.map(episode => "{episode.name}")
 }
 
+test "whatever is pressed, and whenever, each half of an episode stays long enough to be seen" {
+  set_time_limit(120s)
+  var rng = random.new(each(0..2))
+  tab = open_game()
+  tab.click("Watch Pip")
+
+  // This is how long the fast pace shows no caption, one caption, and both.
+  shortest = [0ms, 195ms, 318ms]
+  presses = Interruption.all.filter(it => it != :reload)
+  var captions = 0, since = Clock.monotonic()
+  while tab.count(css(".dealt")) < 15 {
+    if rng.below(8) == 0 {
+      interrupt(tab, presses[rng.below(presses.size)])
+      if rng.below(2) == 0 and tab.is_visible("Resume") { tab.click("Resume") }
+    } else {
+      wait(30ms)
+    }
+
+    now_showing = tab.count(css(".caption"))
+    if now_showing != captions {
+      // A caption may have been there for up to one wait before it was noticed.
+      expect Clock.monotonic() - since + 30ms >= shortest[captions]
+      (captions, since) = (now_showing, Clock.monotonic())
+    }
+  }
+}
+
 test "Step plays one episode and holds it, even if it's pressed twice" {
   tab = open_game()
   tab.click("Watch Pip")
