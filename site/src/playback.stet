@@ -14,6 +14,7 @@ type Mode = unstarted | playing | stepping | paused
 
 pub var pace = Pace.brisk
 var beat = Beat.rest
+var beat_began = Clock.monotonic()
 var mode = Mode.unstarted
 
 // After a reload, a rat that's half watched is paused.
@@ -24,6 +25,7 @@ pub live is_playing = @mode == :playing
 pub live is_over = @beat == :rest and beats.upcoming(sitting.session) is none
 pub live on_show = @beat.on_show(sitting.session)
 pub live pose = @beat.pose(sitting.session)
+live beat_length = length(@beat) * @pace.percent / 100
 
 pub fn set_pace(chosen: Pace) { @pace = chosen }
 
@@ -36,10 +38,10 @@ pub fn pause() {
   if @has_started { @mode = :paused }
 }
 
-// Plays on to the next outcome, and holds it there.
+// Plays on to the next outcome, and holds it there. An outcome that has had its time goes at once.
 pub fn step() {
   sound.wake()
-  if @beat == :outcome { advance() }
+  if @beat == :outcome and Clock.monotonic() - @beat_began >= @beat_length { advance() }
   @mode = :stepping
 }
 
@@ -52,6 +54,7 @@ table length(of: Beat) -> Duration {
 
 fn advance() {
   @beat = sitting.advance(@beat)
+  @beat_began = Clock.monotonic()
   if @beat == :action and @pose.rings == true { sound.ring() }
   if @pose.is_fed == true { sound.plop() }
   if @beat == :outcome and @mode == :stepping { @mode = :paused }
@@ -67,7 +70,7 @@ task keep_time {
   run while (@mode is :playing | :stepping) and not @is_over
 
   loop {
-    await sleep(length(@beat) * @pace.percent / 100)
+    await sleep(@beat_length)
     advance()
   }
 }
