@@ -181,3 +181,22 @@ test "a later rat is introduced with the habits that it's there to separate" {
   expect tab.texts(css(".purpose"))
     == ["Otto was picked to tell Collector, Treat Tracer, Bell Watcher and Scorekeeper apart."]
 }
+
+fn is_in_window(tab: BrowserTab, target: Str, height: Int) -> Bool {
+  box = tab.bounding_box(target)
+  box.y > -1.0 and box.y + box.height < F64(height) + 1.0
+}
+
+// This is a 1920 by 1080 screen at a zoom of 400%.
+test "the box is in sight when a rat is resumed in a small window" {
+  set_time_limit(120s)
+  tab = open_game()
+  tab.resize(480, 235)
+  tab.click("Watch Pip")
+  wait(2s)
+  tab.click("Pause")
+  tab.click("Resume")
+  wait(2s)
+  expect tab.is_visible("4 of 40 episodes seen")
+  expect is_in_window(tab, css(".scene"), 235)
+}
