@@ -200,3 +200,23 @@ test "the box is in sight when a rat is resumed in a small window" {
   expect tab.is_visible("4 of 40 episodes seen")
   expect is_in_window(tab, css(".scene"), 235)
 }
+
+test "in any window, the whole box stays in sight of whoever uses its controls" {
+  set_time_limit(120s)
+  tab = open_game()
+  tab.click("Watch Pip")
+  for (width, height) in [(320, 256), (455, 220), (340, 440), (568, 220), (932, 360), (1280, 420)] {
+    tab.resize(width, height)
+    for distance in [1000.0, -1000.0] {
+      tab.scroll_by(css(".scene"), 0.0, distance)
+      expect is_in_window(tab, css(".scene"), height)
+    }
+
+    for control in ["Fast", "Slow", "Step", "Resume"] {
+      tab.focus(control)
+      tab.press("space")
+      expect is_in_window(tab, css(".scene"), height) and is_in_window(tab, css(":focus"), height)
+      expect not tab.bounding_box(css(".scene")).overlaps(tab.bounding_box(css(":focus")))
+    }
+  }
+}
