@@ -16,8 +16,8 @@ pub view Watch(earlier: List<Verdict>, seen: Int) {
   live turn = earlier.size
   live character = character_for(@turn)
 
-  <div class="bench">
-    <div>
+  <div class="bench" class.under-way={playback.has_started and not playback.is_over}>
+    <div class="box">
       <div class="exhibit"><Scene character={@character} pose={playback.pose}/></div>
       <Deck seen={seen}/>
     </div>
