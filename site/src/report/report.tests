@@ -235,3 +235,13 @@ test "the useless bell is found when it came second" {
   expect tab.texts(css(".faith .lead"))[0].starts_with("Mabel's bell")
   expect tab.texts(css(".record .purpose"))[1] == "as the generous, useless bell"
 }
+
+test "someone who only counts empty dishes is warned that their answers pass for an Optimist's" {
+  // These rats have 8, 32, 28, 35, 25 and 11 empty dishes, and each takes 5 points off 100.
+  tab = open_tab("/?report=4812_60_-60_-40_-75_-25_45")
+  expect tab.texts(css("h1")) == ["You judge like an Optimist."]
+  expect tab.has_text(
+    css(".diagnosis"),
+    "Counting only the empty dishes gives the very same answers",
+  )
+}
