@@ -1,6 +1,8 @@
 import test_tabs { BrowserTab, css, open_tab }
 import ../player { Tally, are_in_piles, cards, number, open_game, play_session }
-import ../rules/piles { Episode }
+import ../rules/link
+import ../rules/piles { Episode, Piles }
+import ../rules/session { Session }
 
 with test_tabs
 
@@ -244,4 +246,58 @@ test "someone who only counts empty dishes is warned that their answers pass for
     css(".diagnosis"),
     "Counting only the empty dishes gives the very same answers",
   )
+}
+
+// Plays as someone whose answers go by this rule, and returns their link's code.
+fn code_from(seed: Int, judge: fn(Piles) -> Int) -> Text {
+  var session = Session(seed)
+  while session.stage is :watching(rat, _) {
+    rating = judge(rat.piles).clamp(-100, 100) / 5 * 5
+    for _ in 0..40 { session.see_episode() }
+
+    session.rate(rating)
+    session.move_on()
+  }
+
+  link.code_for(session)
+}
+
+// These players have none of the six habits. Each goes by the total of two piles, or by one pile's
+// share of the two.
+test "whichever two piles someone goes by, the report is right about them or warns that it may not be" {
+  set_time_limit(120s)
+  (one, other) = (each(Episode.all), each(Episode.all))
+  (is_share, sign) = each((true, 1), (false, 1), (false, -1))
+  if one == other { return }
+
+  code = code_from(4812, piles => {
+    total = piles.count(one) + piles.count(other)
+    if is_share { 100 * piles.count(one) / total } else { sign * (5 * total - 100) }
+  })
+
+  tab = open_tab("/?report={code}")
+  is_warned = tab.has_text(css(".diagnosis"), "may have gone by other piles")
+  for index, told in tab.texts(css(".pull")) {
+    is_heeded = Episode.all[index] == one or Episode.all[index] == other
+    expect told == "Can't tell" or (told != "Ignored") == is_heeded or is_warned
+  }
+}
+
+test "a way of judging that's known to pass for a habit is named in that habit's report" {
+  (code, habit, warning) = each(
+    (
+      code_from(7, it => 100 - 5 * (it.bell_nothing + it.silence_nothing)),
+      "Optimist",
+      "empty dishes",
+    ),
+    (
+      code_from(7, it => 5 * (it.bell_treat + it.silence_nothing) - 100),
+      "Scorekeeper",
+      "that agree",
+    ),
+    (code_from(7, it => it.bell_rate()), "Collector", "chance of a treat after a ring"),
+  )
+  tab = open_tab("/?report={code}")
+  expect tab.texts(css(".fits h3")) == [habit]
+  expect tab.has_text(css(".doubt"), warning)
 }
