@@ -32,3 +32,5 @@ blockquote {
 .attention :is(.raises, .lowers) { border: 2px solid var(--you); background: color-mix(in srgb, var(--you) 7%, transparent); }
 :is(.raises, .lowers) .pull { color: var(--you); }
 .ignored svg { opacity: 0.3; filter: grayscale(1); }
+
+.doubt { margin: 0.9rem 0 0; color: var(--muted-foreground); font-size: 0.88rem; }

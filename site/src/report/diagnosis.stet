@@ -14,6 +14,14 @@ table sketch(habit: Habit) -> Str {
   :experimenter => "You treat the silences as a control group. That's the only one of the six habits that finds the true effect."
 }
 
+// Ways of judging that heed other piles than this habit does, and are known to pass for it.
+table lookalike(habit: Habit) -> Str? {
+  :collector   => "Giving the chance of a treat after a ring often looks like a Collector, though it heeds the rings with no treat."
+  :optimist    => "Counting only the empty dishes gives the very same answers as an Optimist's."
+  :scorekeeper => "Counting only the episodes that agree with the bell, or only the rest, gives the very same answers as a Scorekeeper's."
+  else         => none
+}
+
 table pull_label(pull: Pull) -> Str {
   :raises  => "Raises your faith"
   :lowers  => "Lowers your faith"
@@ -40,8 +48,18 @@ pub view Diagnosis(verdicts: List<Verdict>) {
       <ul class="attention">
         for pile in Episode.all { <Pile pile={pile} verdicts={verdicts}/> }
       </ul>
+      if suspects.is_explained(verdicts) { <Doubt fitting={suspects.fitting(verdicts)}/> }
     </div>
   </section>
+}
+
+view Doubt(fitting: List<Habit>) {
+  <p class="doubt">
+    "This supposes that you have one of the six habits below. If not, you may have gone by other piles."
+    for habit in fitting {
+      if lookalike(habit) is some(warning) { " {warning}" }
+    }
+  </p>
 }
 
 view Habits(fitting: List<Habit>) {
