@@ -19,6 +19,10 @@ import ./sound
 // No handler or task counts an episode except by playing its beats. A shared report is replayed in
 // a session of its own.
 claim never uses Session.see_episode except [Beat.advance, link.replay]
+claim never uses Beat.advance except [playback.advance]
+
+// No answers are thrown away without a yes.
+claim before sitting.start_over() { dialog.confirm returned true }
 
 view Page() {
   live shared_code = router.query("report")

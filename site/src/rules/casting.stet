@@ -25,7 +25,10 @@ pub fn stingy_turn(seed: Seed) -> Int { 1 - useless_turn(seed) }
 pub fn next_rat(seed: Seed, verdicts: [Verdict]) -> Rat {
   proved require verdicts.size < rats_per_session
 
-  claim if verdicts.size == useless_turn(seed) { result.piles.is_generous_but_useless() }
+  claim if verdicts.size == useless_turn(seed) {
+    result.piles.is_generous_but_useless() and result.piles.rings() == 30
+  }
+
   claim if verdicts.size == stingy_turn(seed) {
     result.piles.bell_rate() <= 50 and result.piles.effect() >= 30
   }
