@@ -14,7 +14,9 @@ import ./screens/review { Review }
 import ./screens/shared { Shared }
 import ./screens/watch { Watch }
 import ./sitting
-import ./sound
+import ./sound { BrowserSpeaker, Speaker }
+
+with Speaker = BrowserSpeaker {}
 
 // No handler or task counts an episode except by playing its beats. A shared report is replayed in
 // a session of its own.
