@@ -19,6 +19,20 @@ test "anyone who keeps to one habit is left with just that one" (seed: Seed) {
   }
 }
 
+test "so is anyone whose caution varies, and who answers in the slider's steps of 5" (seed: Seed) {
+  var rng = random.new(seed)
+  for habit in Habit.all {
+    var verdicts = List<Verdict>()
+    for _ in 0..6 {
+      rat = next_rat(seed, verdicts)
+      meant = habit.rating(rat.piles) * rng.between(50, 100) / 100
+      verdicts.push(Verdict { rat, rating: (meant + 2).floor_div(5) * 5 })
+    }
+
+    expect suspects.fitting(verdicts) == [habit] and suspects.is_explained(verdicts)
+  }
+}
+
 test "a habit still shows through answers that are up to 15 points out" {
   for habit in Habit.all {
     for seed in 0..20 {
