@@ -1,6 +1,8 @@
 import json
 import test_tabs { css, open_tab, wait }
-import ./player { note_episodes, number, open_game, play_rat, rate, skip_rat, tally, watch_rat }
+import ./player {
+  link_to, note_episodes, number, open_game, play_rat, rate, skip_rat, tally, watch_rat,
+}
 
 with test_tabs
 
@@ -138,6 +140,6 @@ test "every screen fits a small phone, and the piles stay in view when the answe
   rate(tab, -100)
   expect not tab.overflows_horizontally(css("html"))
   expect tab.bounding_box(css(".sorting")).y >= 0.0
-  tab.visit("/?report=4812_55_-10_0_30_80_-45")
+  tab.visit(link_to(4812, [55, -10, 0, 30, 80, -45]))
   expect not tab.overflows_horizontally(css("html"))
 }

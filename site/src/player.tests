@@ -1,5 +1,14 @@
 // What the page tests do and read, as a player would.
 import test_tabs { BrowserTab, css, open_tab, wait }
+import ./rules/casting { Seed }
+import ./rules/link
+import ./rules/piles { Effect }
+import ./rules/playing
+
+// The link that the page hands to someone who gives these answers.
+pub fn link_to(seed: Seed, ratings: [Effect]) -> Text {
+  "/?report={link.code_for(playing.play(seed, ratings))}"
+}
 
 // Opens the page with its sound off. Sound would move a test to Chromium, which is far slower.
 pub fn open_game() -> BrowserTab {

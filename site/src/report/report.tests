@@ -1,7 +1,8 @@
 import test_tabs { BrowserTab, css, open_tab }
-import ../player { Tally, are_in_piles, cards, number, open_game, play_session }
+import ../player { Tally, are_in_piles, cards, link_to, number, open_game, play_session }
 import ../rules/link
-import ../rules/piles { Episode, Piles }
+import ../rules/piles { Effect, Episode, Piles }
+import ../rules/playing
 import ../rules/session { Session }
 
 with test_tabs
@@ -40,7 +41,7 @@ test "someone who counts treats is moved the wrong way by those that came in sil
 }
 
 test "someone who looks back from the treats ignores both piles of empty dishes" {
-  tab = open_tab("/?report=4812_50_25_-70_85_80_-90")
+  tab = open_tab(link_to(4812, [50, 25, -70, 85, 80, -90]))
   expect tab.texts(css("h1")) == ["You judge like a Treat Tracer."]
   expect tab.texts(css(".attention h3"))
     == ["Bell, treat", "Bell, nothing", "Silence, treat", "Silence, nothing"]
@@ -48,7 +49,7 @@ test "someone who looks back from the treats ignores both piles of empty dishes"
 }
 
 test "someone who collects coincidences ignores every other pile" {
-  tab = open_tab("/?report=4812_60_10_15_0_0_5")
+  tab = open_tab(link_to(4812, [60, 10, 15, 0, 0, 5]))
   expect tab.texts(css("h1")) == ["You judge like a Collector."]
   expect tab.texts(css(".pull")) == ["Raises your faith", "Ignored", "Ignored", "Ignored"]
 }
@@ -63,15 +64,20 @@ test "someone who gets every bell right heeds every pile" {
 }
 
 test "each habit's report has its own question and sketch" {
-  (code, title, question, sketch) = each(
-    ("60_10_15_0_0_5", "Collector", "a ring and a treat come together?", "Every coincidence"),
-    ("60_0_-80_-40_80_-80", "Bell Watcher", "When the bell rang", "You judge the rings fairly"),
-    ("50_25_-70_85_80_-90", "Treat Tracer", "When a treat came", "You start from the treats"),
-    ("60_-60_-40_-75_-25_45", "Optimist", "plenty of treats", "When times are good"),
-    ("30_60_-25_-45_10_-10", "Scorekeeper", "agree with the bell", "You use all four piles"),
-    ("0_40_10_-10_-20_20", "Experimenter", "likelier after a ring", "a control group"),
+  (ratings, title, question, sketch) = each<(List<Effect>, Str, Str, Str)>(
+    ([60, 10, 15, 0, 0, 5], "Collector", "a ring and a treat come together?", "Every coincidence"),
+    (
+      [60, 0, -80, -40, 80, -80],
+      "Bell Watcher",
+      "When the bell rang",
+      "You judge the rings fairly",
+    ),
+    ([50, 25, -70, 85, 80, -90], "Treat Tracer", "When a treat came", "You start from the treats"),
+    ([60, -60, -40, -75, -25, 45], "Optimist", "plenty of treats", "When times are good"),
+    ([30, 60, -25, -45, 10, -10], "Scorekeeper", "agree with the bell", "You use all four piles"),
+    ([0, 40, 10, -10, -20, 20], "Experimenter", "likelier after a ring", "a control group"),
   )
-  tab = open_tab("/?report=4812_{code}")
+  tab = open_tab(link_to(4812, ratings))
   expect tab.texts(css(".fits h3")) == [title] and tab.has_text(css("h1"), title)
   expect tab.has_text(css(".diagnosis blockquote"), question)
   expect tab.has_text(css(".fits .question"), question)
@@ -79,7 +85,7 @@ test "each habit's report has its own question and sketch" {
 }
 
 test "each pile's verdict is beside that pile's card" {
-  tab = open_tab("/?report=4812_50_25_-70_85_80_-90")
+  tab = open_tab(link_to(4812, [50, 25, -70, 85, 80, -90]))
   tiles = [1, 2, 3, 4].map(nth => ".attention li:nth-child({nth})")
   expect tiles.map(tile => tab.count(css("{tile} .rung")) > 0) == [true, true, false, false]
   expect tiles.map(tile => tab.count(css("{tile} .fed")) > 0) == [true, false, true, false]
@@ -119,7 +125,7 @@ test "each habit's chart has its own bands, the player's answers, and the total 
 }
 
 test "each dotted line runs from an answer to the nearer end of its bar" {
-  tab = open_tab("/?report=4812_55_-10_0_30_80_-45")
+  tab = open_tab(link_to(4812, [55, -10, 0, 30, 80, -45]))
 
   // The effects are 0, 40, -80, -70, 10 and -10.
   expect dotted_lines(tab, "experimenter")
@@ -132,7 +138,7 @@ test "each dotted line runs from an answer to the nearer end of its bar" {
 }
 
 test "a chart's scale, its rats' names and its description match its marks" {
-  tab = open_tab("/?report=4812_55_-10_0_30_80_-45")
+  tab = open_tab(link_to(4812, [55, -10, 0, 30, 80, -45]))
   expect tab.texts(css(".experimenter svg > text")) == ["+100", "0", "−100"]
   for nth, level in [100, 0, -100] {
     grid = ".experimenter .grid:nth-of-type({nth + 1})"
@@ -186,7 +192,7 @@ test "the table has each rat's counts, and sorts by number" {
 }
 
 test "the table's figures are under the right headings, and beside the right rats" {
-  tab = open_tab("/?report=4812_55_-10_0_30_80_-45")
+  tab = open_tab(link_to(4812, [55, -10, 0, 30, 80, -45]))
   expect tab.texts(css(".record thead th")) == [
     "Rat",
     "Bell, treat",
@@ -203,7 +209,7 @@ test "the table's figures are under the right headings, and beside the right rat
 }
 
 test "two habits that both fit are both named" {
-  tab = open_tab("/?report=719600_10_25_-20_15_-30_5")
+  tab = open_tab(link_to(719600, [10, 25, -20, 15, -30, 5]))
   expect tab.texts(css("h1")) == ["You judge like an Experimenter or a Scorekeeper."]
   expect tab.texts(css(".fits h3")) == ["Experimenter", "Scorekeeper"]
   expect tab.has_text(css(".diagnosis"), "The Experimenter is as close as any")
@@ -212,7 +218,7 @@ test "two habits that both fit are both named" {
 
 test "the useless and stingy bells have their cards in four piles, under their counts" {
   set_time_limit(120s)
-  tab = open_tab("/?report=4812_55_-10_0_30_80_-45")
+  tab = open_tab(link_to(4812, [55, -10, 0, 30, 80, -45]))
   for (title, nth, counts) in [
     ("Generous, but useless", 1, [24, 6, 8, 2]),
     ("Stingy, but it works", 2, [5, 5, 3, 27]),
@@ -231,7 +237,7 @@ test "the useless and stingy bells have their cards in four piles, under their c
 }
 
 test "the useless bell is found when it came second" {
-  tab = open_tab("/?report=1_15_70_0_0_0_0")
+  tab = open_tab(link_to(1, [15, 70, 0, 0, 0, 0]))
   expect tab.texts(css(".faith .you dd")) == ["+70", "+15"]
   expect tab.texts(css(".faith .truth dd"))[0] == "0"
   expect tab.texts(css(".faith .lead"))[0].starts_with("Mabel's bell")
@@ -240,7 +246,7 @@ test "the useless bell is found when it came second" {
 
 test "someone who only counts empty dishes is warned that their answers pass for an Optimist's" {
   // These rats have 8, 32, 28, 35, 25 and 11 empty dishes, and each takes 5 points off 100.
-  tab = open_tab("/?report=4812_60_-60_-40_-75_-25_45")
+  tab = open_tab(link_to(4812, [60, -60, -40, -75, -25, 45]))
   expect tab.texts(css("h1")) == ["You judge like an Optimist."]
   expect tab.has_text(
     css(".diagnosis"),
@@ -252,11 +258,7 @@ test "someone who only counts empty dishes is warned that their answers pass for
 fn code_from(seed: Int, judge: fn(Piles) -> Int) -> Text {
   var session = Session(seed)
   while session.stage is :watching(rat, _) {
-    rating = judge(rat.piles).clamp(-100, 100) / 5 * 5
-    for _ in 0..40 { session.see_episode() }
-
-    session.rate(rating)
-    session.move_on()
+    playing.answer(edit session, judge(rat.piles).clamp(-100, 100) / 5 * 5)
   }
 
   link.code_for(session)

@@ -1,17 +1,6 @@
 import json
 import ./piles { Piles }
-
-fn play(seed: Seed, ratings: [Effect]) -> Session {
-  var session = Session(seed)
-  for rating in ratings {
-    for _ in 0..40 { session.see_episode() }
-
-    session.rate(rating)
-    session.move_on()
-  }
-
-  session
-}
+import ./playing { play }
 
 test "a link gives back the very session that it was made from" (seed: Seed, ratings: [Effect; 6]) {
   session = play(seed, ratings)

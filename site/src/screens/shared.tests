@@ -1,6 +1,5 @@
 import test_tabs { css, open_tab, wait }
-import ../player { open_game, play_session }
-import ../rules/link
+import ../player { link_to, open_game, play_session }
 
 with test_tabs
 
@@ -30,14 +29,14 @@ test "reading someone's report leaves one's own session where it was" {
   tab = open_game()
   tab.click("Watch Pip")
   wait(2s)
-  tab.visit("/?report=4812_55_-10_0_30_80_-45")
+  tab.visit(link_to(4812, [55, -10, 0, 30, 80, -45]))
   wait(1m)
   tab.click("Play it yourself")
   expect tab.is_visible("2 of 40 episodes seen")
 }
 
 test "going back to a report stops the episodes that it covers" {
-  tab = open_tab("/?report=4812_55_-10_0_30_80_-45")
+  tab = open_tab(link_to(4812, [55, -10, 0, 30, 80, -45]))
   tab.click("Play it yourself")
   tab.click("Watch Pip")
   wait(2s)
@@ -55,9 +54,9 @@ test "a link that's been cut short says so" {
 }
 
 test "a link that has lost only its last digit says so too" {
-  code = link.code_for(link.replay("4812_50_25_-70_85_80_-90") else panic("the link was refused"))
-  tab = open_tab("/?report={code}")
+  address = link_to(4812, [50, 25, -70, 85, 80, -90])
+  tab = open_tab(address)
   expect tab.texts(css(".record .you")).last() == "−90"
-  tab.visit("/?report={code.first_bytes(code.size - 1)}")
+  tab.visit(address.first_bytes(address.size - 1))
   expect tab.texts(css("h1")) == ["That link doesn't hold a report."]
 }
