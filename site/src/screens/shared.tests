@@ -60,3 +60,8 @@ test "a link that has lost only its last digit says so too" {
   tab.visit(address.first_bytes(address.size - 1))
   expect tab.texts(css("h1")) == ["That link doesn't hold a report."]
 }
+
+test "a link with no checksum is refused, whether or not it has lost a digit" {
+  tab = open_tab(each("/?report=4812_80_50_10_10_20_1", "/?report=4812_80_50_10_10_20_10"))
+  expect tab.texts(css("h1")) == ["That link doesn't hold a report."]
+}
