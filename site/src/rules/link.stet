@@ -16,6 +16,9 @@ pub fn code_for(session: Session) -> Text {
 // Refuses a code unless it gives the answers and the piles that it was made from. The first links
 // had no checksum, and are taken as they come.
 pub fn replay(code: Str) -> Session? {
+  // A report only shows for the very code that the page would hand to its player.
+  claim if result is some(shown) { code_for(shown) == code }
+
   answers = code.cut('.').1 else return play_answers(code)
   session = try play_answers(answers)
   if code_for(session) == code { session } else { none }

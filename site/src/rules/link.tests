@@ -18,8 +18,10 @@ test "however a link is cut or mistyped, it shows its player's report or none" (
   at = Int(place) % code.size
   (before, after) = (code[..at], code[at + 1..])
   typos = ["", "5", "-", "_", "{code[at..at + 1]}0"].map(typed => "{before}{typed}{after}")
-  cuts = List.filled_by(code.size, size => "{code[..size]}")
-  for damaged in cuts + typos {
+  starts = List.filled_by(code.size, size => "{code[..size]}")
+  ends = List.filled_by(code.size, from => "{code[from..]}")
+  middles = List.filled_by(code.size - at, size => "{code[at..at + size]}")
+  for damaged in starts + ends + middles + typos {
     shown = replay(damaged)
     expect shown is none or shown == session
   }
