@@ -4,8 +4,7 @@ import ./casting { Seed }
 import ./piles { Effect, Episode, episodes_per_rat }
 import ./session { Session, rats_per_session }
 
-// The code is a checksum, the seed and each rating, as in "3a9ccb6c.4812_55_-10_0_30_80_-45". The
-// checksum comes first, so that a link that's been cut short can't pass for one that has none.
+// The code is a checksum, the seed and each rating, as in "3a9ccb6c.4812_55_-10_0_30_80_-45".
 pub fn code_for(session: Session) -> Text {
   answers = "{session.seed}_{session.verdicts.map(verdict => "{verdict.rating}").join("_")}"
   counts =
@@ -13,14 +12,12 @@ pub fn code_for(session: Session) -> Text {
   "{crc.crc32(0, "{answers} {counts.join(" ")}").hex(8)}.{answers}"
 }
 
-// Refuses a code unless it gives the answers and the piles that it was made from. The first links
-// had no checksum, and are taken as they come.
+// Refuses a code unless it gives the answers and the piles that it was made from.
 pub fn replay(code: Str) -> Session? {
   // A report only shows for the very code that the page would hand to its player.
   claim if result is some(shown) { code_for(shown) == code }
 
-  answers = code.cut('.').1 else return play_answers(code)
-  session = try play_answers(answers)
+  session = try play_answers(try code.cut('.').1)
   if code_for(session) == code { session } else { none }
 }
 

@@ -39,7 +39,8 @@ test "a link never shows other rats than its player saw" (seed: Seed, ratings: [
 fn piles_of(session: Session) -> List<Piles> { session.verdicts.map(verdict => verdict.rat.piles) }
 
 test "a damaged link is refused" {
-  code = each(
+  checksum = each("", "3a9ccb6c.")
+  answers = each(
     "",
     "7",
     "7_1_2_3_4_5",
@@ -50,12 +51,12 @@ test "a damaged link is refused" {
     "1000000_1_2_3_4_5_6",
     "7_1_2_x_4_5_6",
   )
-  expect replay(code) is none
+  expect replay("{checksum}{answers}") is none
 }
 
 // If this fails, links that people have already sent would show them different rats.
 test "an old link still has the same rats" {
-  session = replay("4812_55_-10_0_30_80_-45") else panic("the link was refused")
+  session = replay("3a9ccb6c.4812_55_-10_0_30_80_-45") else panic("the link was refused")
   dealt = session.verdicts.map(verdict => verdict.rat.piles)
   expect dealt.map(piles => piles.rings()) == [30, 10, 10, 10, 20, 30]
   expect dealt.map(piles => piles.bell_rate()) == [80, 50, 10, 10, 20, 10]

@@ -17,7 +17,8 @@ pub view Shared(code: Str) {
     <section class="panel">
       <h1>"That link doesn't hold a report."</h1>
       <p class="lead">
-        "Part of it may have been cut off. Ask for it again, or meet the rats yourself."
+        "It may have been cut short, or made by an earlier version of the page. "
+        "Ask for it again, or meet the rats yourself."
       </p>
       <Invitation/>
     </section>

@@ -49,6 +49,7 @@ test "going back to a report stops the episodes that it covers" {
 test "a link that's been cut short says so" {
   tab = open_tab("/?report=4812_55_-10")
   expect tab.is_visible("That link doesn't hold a report.")
+  expect tab.has_text(css(".lead"), "cut short, or made by an earlier version of the page")
   tab.click("Play it yourself")
   expect tab.is_visible("Watch Pip")
 }
