@@ -1,8 +1,12 @@
 import json
+import random
 import test_tabs { css, open_tab, wait }
 import ./player {
   link_to, note_episodes, number, open_game, play_rat, rate, skip_rat, tally, watch_rat,
 }
+import ./rules/piles { Piles }
+import ./rules/playing
+import ./rules/rat { Rat }
 
 with test_tabs
 
@@ -102,6 +106,24 @@ test "a saved session whose useless bell is out of its place is thrown away" {
   tab.store(:tab, "session", saved.replace("\"seed\":1,", "\"seed\":2,"))
   tab.reload()
   expect tab.is_visible("Cause, or coincidence?")
+}
+
+test "a saved session whose third rat isn't the one that its answers give is thrown away" {
+  var session = playing.play(4812, [60, 25]), rng = random.new(0)
+  for _ in 0..10 { session.see_episode() }
+
+  :watching(otto, _) = session.stage else panic("no rat is being watched")
+  saved = json.encode(session)
+  tab = open_game()
+  tab.store(:tab, "session", saved)
+  tab.reload()
+  expect tab.is_visible("Rat 3 of 6") and tab.is_visible("10 of 40 episodes seen")
+
+  // These piles are 1, 9, 6 and 24.
+  impostor = Rat.deal(Piles.from_rates(1, 1, 2), edit rng)
+  tab.store(:tab, "session", saved.replace(json.encode(otto), json.encode(impostor)))
+  tab.reload()
+  expect tab.is_visible("Rat 1 of 6") and tab.is_visible("Cause, or coincidence?")
 }
 
 test "the game goes on when the browser won't save it" {
