@@ -9,7 +9,7 @@ import ./rules/session { Session }
 var first_session = Session(2 * Random.below(casting.seed_count / 2))
 
 // Each tab has its own session, so that no rat is ever half watched in one and rated in another.
-live saved = storage.slot("session", @first_session, area: :tab)
+live saved = storage.slot("session", @first_session, from_text: Session.from_saved, area: :tab)
 
 pub live session = @saved.value
 

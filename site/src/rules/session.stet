@@ -33,14 +33,36 @@ pub type Session {
       and @verdicts.size >= (old @verdicts).size
       and @verdicts[..(old @verdicts).size] == old @verdicts
   }
+  // Playing on never makes a session that a reload would drop.
+  claim every method {
+    if old @follows_its_answers() { @follows_its_answers() }
+  }
 
 pub Stage is Json
 pub Session is Json
 
 pub fn Session.new(seed: Seed) -> Session {
   claim result.seed == seed and result.verdicts.is_empty() and result.stage is :watching(_, 0)
+  claim result.follows_its_answers()
 
   Session { seed, verdicts: [], stage: :watching(next_rat(seed, []), 0) }
+}
+
+// Reads a saved session. Another version of the page may have chosen its rats in another way, and
+// then its link wouldn't open.
+pub fn Session.from_saved(text: Str) -> Session? {
+  session = try json.try_decode<Session>(text)
+  if session.follows_its_answers() { session } else { none }
+}
+
+// Each rat so far is the one that the seed and the answers before it give, episode for episode.
+// This isn't a claim on Session, since the saved type would then change with the choice of rats.
+fn Session.follows_its_answers(self) -> Bool {
+  for turn, verdict in @verdicts {
+    if verdict.rat != next_rat(@seed, @verdicts[..turn]) { return false }
+  }
+
+  if @stage is :watching(rat, _) { rat == next_rat(@seed, @verdicts) } else { true }
 }
 
 // The number of the rat that's being watched or reviewed, counting from 0. It's 6 at the end.
