@@ -32,6 +32,11 @@ test "someone who only watches the rings is told so, and how much they passed ov
   ]
 }
 
+test "someone who gives the chance of a treat after a ring heeds the rings with no treat" {
+  tab = open_tab("/?report={code_from(4812, piles => piles.bell_rate())}")
+  expect tab.texts(css(".pull")) == ["Raises your faith", "Lowers your faith", "Ignored", "Ignored"]
+}
+
 test "someone who counts treats is moved the wrong way by those that came in silence" {
   set_time_limit(120s)
   tab = open_game()
