@@ -1,4 +1,5 @@
 import random
+import ./casting
 import ./piles { Piles, Tens, Tenths }
 
 fn verdict(rings: Tens, after_bell: Tenths, after_silence: Tenths, rating: Effect) -> Verdict {
@@ -50,4 +51,56 @@ test "a habit may miss by 18 points a rat, and no more" {
   fitted: List<Verdict> = [verdict(1, 1, 9, -100), verdict(1, 9, 9, 100)]
   expect is_explained(fitted + [verdict(3, 8, 8, 74)])
   expect not is_explained(fitted + [verdict(3, 8, 8, 75)])
+}
+
+// These are the owner's seven formulas, apart from the code's own list of habits and their pulls.
+type Way =
+  | collector
+  | bell_watcher
+  | forecaster
+  | treat_tracer
+  | optimist
+  | scorekeeper
+  | experimenter
+
+// Gives the top and the bottom of a fraction, from the four piles' counts.
+fn Way.fraction(self, counts: [Int]) -> (Int, Int) {
+  (a, b, c, d) = (counts[0], counts[1], counts[2], counts[3])
+  match self {
+    :collector => (a, 40)
+    :bell_watcher => (a - b, a + b)
+    :forecaster => (a, a + b)
+    :treat_tracer => (a - c, a + c)
+    :optimist => (a + c - 20, 20)
+    :scorekeeper => (a + d - b - c, 40)
+    :experimenter => (a * (c + d) - c * (a + b), (a + b) * (c + d))
+  }
+}
+
+// What one more episode in this pile does to the formula.
+fn Way.pull(self, pile: Episode) -> Pull {
+  (was, was_below) = @fraction([5, 5, 5, 5])
+  (now, now_below) = @fraction(Episode.all.map(it => if it == pile { 6 } else { 5 }))
+  change = now * was_below - was * now_below
+  if change > 0 { :raises } else if change < 0 { :lowers } else { :ignored }
+}
+
+type Boldness = Int where 50 <= it <= 100
+
+test "whichever formula someone keeps to, they're never told a wrong pile" (
+  seed: casting.Seed,
+  way: Way,
+  percents: [Boldness; 6],
+) {
+  var verdicts = List<Verdict>()
+  for percent in percents {
+    rat = casting.next_rat(seed, verdicts)
+    (above, below) = way.fraction(Episode.all.map(pile => rat.piles.count(pile)))
+    verdicts.push(Verdict { rat, rating: 100 * above / below * percent / 100 })
+  }
+
+  for pile in Episode.all {
+    told = attention(pile, verdicts)
+    expect told is none or told == way.pull(pile)
+  }
 }
