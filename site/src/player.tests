@@ -1,4 +1,5 @@
 // What the page tests do and read, as a player would.
+import json
 import test_tabs { BrowserTab, css, open_tab, wait }
 import ./rules/casting { Seed }
 import ./rules/link
@@ -14,6 +15,14 @@ pub fn link_to(seed: Seed, ratings: [Effect]) -> Text {
 pub fn open_game() -> BrowserTab {
   tab = open_tab("/")
   tab.click("Sound")
+  tab
+}
+
+// Opens the page at the next rat of someone who has given these answers.
+pub fn open_game_after(seed: Seed, ratings: [Effect]) -> BrowserTab {
+  tab = open_game()
+  tab.store(:tab, "session", json.encode(playing.play(seed, ratings)))
+  tab.reload()
   tab
 }
 

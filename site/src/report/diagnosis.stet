@@ -8,15 +8,15 @@ import ../words
 table sketch(habit: Habit) -> Str {
   :collector    => "Every coincidence adds to your faith, and nothing takes it away. Lucky socks work like this."
   :bell_watcher => "You judge the rings fairly, but never check what happens without one. A cold gets better after any remedy."
+  :forecaster   => "You give the chance of a treat after a ring, and never check what happens without one. To a Bell Watcher, half and half means “no effect”. To you it's worth up to +50, so even a harmful bell earns some faith."
   :treat_tracer => "You start from the treats and look back. Whatever the rat does most often then gets the credit."
   :optimist     => "When times are good, the bell gets the credit, even for treats that came in silence."
   :scorekeeper  => "You use all four piles, but add them up without comparing rates. That goes wrong when rings are common or rare."
-  :experimenter => "You treat the silences as a control group. That's the only one of the six habits that finds the true effect."
+  :experimenter => "You treat the silences as a control group. That's the only one of the seven habits that finds the true effect."
 }
 
 // Ways of judging that heed other piles than this habit does, and are known to pass for it.
 table lookalike(habit: Habit) -> Str? {
-  :collector   => "Giving the chance of a treat after a ring often looks like a Collector, though it heeds the rings with no treat."
   :optimist    => "Counting only the empty dishes gives the very same answers as an Optimist's."
   :scorekeeper => "Counting only the episodes that agree with the bell, or only the rest, gives the very same answers as a Scorekeeper's."
   else         => none
@@ -38,7 +38,7 @@ pub view Diagnosis(verdicts: List<Verdict>) {
       } else {
         <h1 tabindex="-1" autofocus>"No one habit explains your answers."</h1>
         <p class="lead">
-          "Your ratings didn't follow any of the six habits below closely enough to name one. "
+          "Your ratings didn't follow any of the seven habits below closely enough to name one. "
           "You may have changed your method on the way, as people do once they've seen the piles."
         </p>
       }
@@ -55,7 +55,7 @@ pub view Diagnosis(verdicts: List<Verdict>) {
 
 view Doubt(fitting: List<Habit>) {
   <p class="doubt">
-    "This supposes that you have one of the six habits below. If not, you may have gone by other piles."
+    "This supposes that you have one of the seven habits below. If not, you may have gone by other piles."
     for habit in fitting {
       if lookalike(habit) is some(warning) { " {warning}" }
     }

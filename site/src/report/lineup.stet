@@ -10,7 +10,7 @@ const margin = 34
 
 pub view Lineup(verdicts: List<Verdict>) {
   <section class="lineup">
-    <h2>"Six ways to judge a bell"</h2>
+    <h2>"Seven ways to judge a bell"</h2>
     <p class="lead">
       "Each bar is what someone with that habit would say about a rat, from cautious to bold. "
       <b class="you">"The dots are your answers."</b>

@@ -34,6 +34,7 @@ test "someone who only watches the rings is told so, and how much they passed ov
 
 test "someone who gives the chance of a treat after a ring heeds the rings with no treat" {
   tab = open_tab("/?report={code_from(4812, piles => piles.bell_rate())}")
+  expect tab.texts(css("h1")) == ["You judge like a Forecaster."]
   expect tab.texts(css(".pull")) == ["Raises your faith", "Lowers your faith", "Ignored", "Ignored"]
 }
 
@@ -46,7 +47,7 @@ test "someone who counts treats is moved the wrong way by those that came in sil
 }
 
 test "someone who looks back from the treats ignores both piles of empty dishes" {
-  tab = open_tab(link_to(4812, [50, 25, -70, 85, 80, -90]))
+  tab = open_tab(link_to(4812, [50, 25, -55, 70, -80, 80]))
   expect tab.texts(css("h1")) == ["You judge like a Treat Tracer."]
   expect tab.texts(css(".attention h3"))
     == ["Bell, treat", "Bell, nothing", "Silence, treat", "Silence, nothing"]
@@ -54,9 +55,12 @@ test "someone who looks back from the treats ignores both piles of empty dishes"
 }
 
 test "someone who collects coincidences ignores every other pile" {
-  tab = open_tab(link_to(4812, [60, 10, 15, 0, 0, 5]))
+  tab = open_tab(link_to(4812, [60, 10, 0, 20, 20, 20]))
   expect tab.texts(css("h1")) == ["You judge like a Collector."]
   expect tab.texts(css(".pull")) == ["Raises your faith", "Ignored", "Ignored", "Ignored"]
+  expect tab.texts(css(".doubt")) == [
+    "This supposes that you have one of the seven habits below. If not, you may have gone by other piles.",
+  ]
 }
 
 test "someone who gets every bell right heeds every pile" {
@@ -70,16 +74,27 @@ test "someone who gets every bell right heeds every pile" {
 
 test "each habit's report has its own question and sketch" {
   (ratings, title, question, sketch) = each<(List<Effect>, Str, Str, Str)>(
-    ([60, 10, 15, 0, 0, 5], "Collector", "a ring and a treat come together?", "Every coincidence"),
+    (
+      [60, 10, 0, 20, 20, 20],
+      "Collector",
+      "a ring and a treat come together?",
+      "Every coincidence",
+    ),
     (
       [60, 0, -80, -40, 80, -80],
       "Bell Watcher",
       "When the bell rang",
       "You judge the rings fairly",
     ),
-    ([50, 25, -70, 85, 80, -90], "Treat Tracer", "When a treat came", "You start from the treats"),
+    (
+      [80, 50, 50, 90, 40, 10],
+      "Forecaster",
+      "Even half and half counts",
+      "To a Bell Watcher, half",
+    ),
+    ([50, 25, -55, 70, -80, 80], "Treat Tracer", "When a treat came", "You start from the treats"),
     ([60, -60, -40, -75, -25, 45], "Optimist", "plenty of treats", "When times are good"),
-    ([30, 60, -25, -45, 10, -10], "Scorekeeper", "agree with the bell", "You use all four piles"),
+    ([30, 60, -10, -25, 25, 10], "Scorekeeper", "agree with the bell", "You use all four piles"),
     ([0, 40, 10, -10, -20, 20], "Experimenter", "likelier after a ring", "a control group"),
   )
   tab = open_tab(link_to(4812, ratings))
@@ -90,7 +105,7 @@ test "each habit's report has its own question and sketch" {
 }
 
 test "each pile's verdict is beside that pile's card" {
-  tab = open_tab(link_to(4812, [50, 25, -70, 85, 80, -90]))
+  tab = open_tab(link_to(4812, [50, 25, -55, 70, -80, 80]))
   tiles = [1, 2, 3, 4].map(nth => ".attention li:nth-child({nth})")
   expect tiles.map(tile => tab.count(css("{tile} .rung")) > 0) == [true, true, false, false]
   expect tiles.map(tile => tab.count(css("{tile} .fed")) > 0) == [true, false, true, false]
@@ -112,7 +127,7 @@ test "each habit's chart has its own bands, the player's answers, and the total 
   tab = open_game()
   rats = play_session(tab, bell_watcher)
   expect tab.texts(css(".habits h3"))[0] == "Bell Watcher"
-  expect tab.texts(css(".standing")) == ["Fits"] + List<Text>.filled(5, "Ruled out")
+  expect tab.texts(css(".standing")) == ["Fits"] + List<Text>.filled(6, "Ruled out")
 
   var missed = 0
   for turn, rat in rats {
@@ -132,14 +147,15 @@ test "each habit's chart has its own bands, the player's answers, and the total 
 test "each dotted line runs from an answer to the nearer end of its bar" {
   tab = open_tab(link_to(4812, [55, -10, 0, 30, 80, -45]))
 
-  // The effects are 0, 40, -80, -70, 10 and -10.
+  // The effects are 0, 40, -80, 80, -50 and 50.
   expect dotted_lines(tab, "experimenter")
-    == [(55, 0), (-10, 20), (0, -40), (30, -35), (80, 10), (-45, -10)]
+    == [(55, 0), (-10, 20), (0, -40), (30, 40), (80, -25), (-45, 25)]
 
   // The first answer is inside its bar of 30 to 60, so its line has no length.
   expect dotted_lines(tab, "bell_watcher")
-    == [(55, 55), (-10, 0), (0, -40), (30, -40), (80, -30), (-45, -45)]
-  expect tab.texts(css(".bell_watcher .missed")) == ["Missed by {10 + 40 + 70 + 110} points in all"]
+    == [(55, 55), (-10, 0), (0, -40), (30, 40), (80, -40), (-45, 40)]
+  expect tab.texts(css(".bell_watcher .missed"))
+    == ["Missed by {10 + 40 + 10 + 120 + 85} points in all"]
 }
 
 test "a chart's scale, its rats' names and its description match its marks" {
@@ -154,8 +170,8 @@ test "a chart's scale, its rats' names and its description match its marks" {
     == ["Pip", "Mabel", "Otto", "Juniper", "Basil", "Clover"]
   expect tab.attribute(css(".experimenter svg"), "aria-label")
     == "Pip: 0 to 0, and you said +55. Mabel: +20 to +40, and you said −10. "
-      + "Otto: −80 to −40, and you said 0. Juniper: −70 to −35, and you said +30. "
-      + "Basil: +5 to +10, and you said +80. Clover: −10 to −5, and you said −45."
+      + "Otto: −80 to −40, and you said 0. Juniper: +40 to +80, and you said +30. "
+      + "Basil: −50 to −25, and you said +80. Clover: +25 to +50, and you said −45."
 }
 
 fn dotted_lines(tab: BrowserTab, habit: Str) -> List<(Int, Int)> {
@@ -187,7 +203,7 @@ test "the table has each rat's counts, and sorts by number" {
   expect tab.texts(css(".record .purpose"))[..2]
     == ["as the generous, useless bell", "as the stingy bell that works"]
 
-  // After the openers, these four had missed by 0, 12, 25 and 27, and the others by 67 and 75.
+  // After the openers, these four had missed by 0, 12, 25 and 27, and the others by 40 or more.
   expect tab.texts(css(".record .purpose"))[2]
     == "to tell Bell Watcher, Optimist, Collector and Treat Tracer apart"
   expect tab.texts(css(".record .purpose"))[5].starts_with("to test Bell Watcher against")
@@ -214,11 +230,12 @@ test "the table's figures are under the right headings, and beside the right rat
 }
 
 test "two habits that both fit are both named" {
+  // The Scorekeeper misses by 31, the Experimenter by 40, and the others by 98 or more.
   tab = open_tab(link_to(719600, [10, 25, -20, 15, -30, 5]))
-  expect tab.texts(css("h1")) == ["You judge like an Experimenter or a Scorekeeper."]
-  expect tab.texts(css(".fits h3")) == ["Experimenter", "Scorekeeper"]
-  expect tab.has_text(css(".diagnosis"), "The Experimenter is as close as any")
-  expect tab.has_text(css(".diagnosis"), "You treat the silences as a control group.")
+  expect tab.texts(css("h1")) == ["You judge like a Scorekeeper or an Experimenter."]
+  expect tab.texts(css(".fits h3")) == ["Scorekeeper", "Experimenter"]
+  expect tab.has_text(css(".diagnosis"), "The Scorekeeper is as close as any")
+  expect tab.has_text(css(".diagnosis"), "You use all four piles, but add them up")
 }
 
 test "the useless and stingy bells have their cards in four piles, under their counts" {
@@ -269,8 +286,8 @@ fn code_from(seed: Int, judge: fn(Piles) -> Int) -> Text {
   link.code_for(session)
 }
 
-// These players have none of the six habits. Each goes by the total of two piles, or by one pile's
-// share of the two.
+// Most of these players have none of the seven habits. Each goes by the total of two piles, or by
+// one pile's share of the two.
 test "whichever two piles someone goes by, the report is right about them or warns that it may not be" {
   set_time_limit(120s)
   (one, other) = (each(Episode.all), each(Episode.all))
@@ -302,7 +319,6 @@ test "a way of judging that's known to pass for a habit is named in that habit's
       "Scorekeeper",
       "that agree",
     ),
-    (code_from(7, it => it.bell_rate()), "Collector", "chance of a treat after a ring"),
   )
   tab = open_tab("/?report={code}")
   expect tab.texts(css(".fits h3")) == [habit]

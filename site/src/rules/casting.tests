@@ -1,3 +1,5 @@
+import ./playing
+
 // Plays six rats as someone with this habit, whose answers are scaled and then jittered.
 fn play(seed: Seed, habit: Habit, percent: Int, jitter: Int) -> List<Verdict> {
   var verdicts = List<Verdict>(), rng = random.new(seed)
@@ -62,6 +64,17 @@ test "separation counts each pair once, and no gap for more than 50" {
   piles = Piles.from_rates(1, 9, 1)
   expect separation(piles, habits[..2]) == 50
   expect separation(piles, habits) == 50 + 18 + 31
+}
+
+test "the Forecaster has its say in which rat comes next" {
+  verdicts = playing.play(4812, [60, 25]).verdicts
+  habits = contenders(verdicts)
+
+  // These piles are 8, 2, 27 and 3.
+  otto = Piles.from_rates(1, 8, 9)
+  expect next_rat(4812, verdicts).piles == otto
+  expect candidates(verdicts).filter(it => separation(it, habits) >= separation(otto, habits))
+    == [otto]
 }
 
 test "a habit that fits alone is tried against the next closest" {

@@ -29,6 +29,7 @@ pub spec fn formula(habit: Habit, counts: Counts) -> Fraction {
   match habit {
     :collector => Fraction { above: a, below: 40 }
     :bell_watcher => Fraction { above: a - b, below: a + b }
+    :forecaster => Fraction { above: a, below: a + b }
     :treat_tracer => Fraction { above: a - c, below: a + c }
     :optimist => Fraction { above: a + c - 20, below: 20 }
     :scorekeeper => Fraction { above: a + d - b - c, below: 40 }

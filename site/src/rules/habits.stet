@@ -1,10 +1,11 @@
-// Six ways that people judge a cause, and the ratings that each would give a bell.
+// Seven ways that people judge a cause, and the ratings that each would give a bell.
 import ./formulas { counts_of, formula }
 import ./piles { Effect, Episode, Piles, episodes_per_rat }
 
 pub table Habit | title: Str     | question: Str {
   collector     | "Collector"    | "How often did a ring and a treat come together?"
   bell_watcher  | "Bell Watcher" | "When the bell rang, did a treat follow?"
+  forecaster    | "Forecaster"   | "How likely was a treat after a ring? Even half and half counts for the bell."
   treat_tracer  | "Treat Tracer" | "When a treat came, had the bell rung?"
   optimist      | "Optimist"     | "Were there plenty of treats, bell or no bell?"
   scorekeeper   | "Scorekeeper"  | "Did more episodes agree with the bell than disagree?"
@@ -17,7 +18,7 @@ pub type Pull = raises | lowers | ignored
 
 pub table pull(habit: Habit, pile: Episode) -> Pull {
   _                             | :bell_treat                     => :raises
-  :bell_watcher                 | :bell_nothing                   => :lowers
+  :bell_watcher or :forecaster  | :bell_nothing                   => :lowers
   :treat_tracer                 | :silence_treat                  => :lowers
   :optimist                     | :silence_treat                  => :raises
   :scorekeeper or :experimenter | :bell_nothing or :silence_treat => :lowers
@@ -33,6 +34,7 @@ pub fn Habit.rating(self, piles: Piles) -> Effect {
   match self {
     :collector => 100 * piles.bell_treat / episodes_per_rat
     :bell_watcher => balance(piles.bell_treat, piles.bell_nothing)
+    :forecaster => piles.bell_rate()
     :treat_tracer => balance(piles.bell_treat, piles.silence_treat)
     :optimist => balance(piles.treats(), episodes_per_rat - piles.treats())
     :scorekeeper =>

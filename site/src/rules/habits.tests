@@ -3,17 +3,31 @@ import ./piles { all_piles }
 test "each habit rates the same bell in its own way" {
   // The piles are 21, 9, 9 and 1.
   piles = Piles.from_rates(3, 7, 9)
-  expect Habit.all.map(habit => habit.rating(piles)) == [52, 40, 40, 50, 10, -20]
+  expect Habit.all.map(habit => habit.rating(piles)) == [52, 40, 70, 40, 50, 10, -20]
 
   // These are 8, 2, 18 and 12.
   other = Piles.from_rates(1, 8, 6)
-  expect Habit.all.map(habit => habit.rating(other)) == [20, 60, -38, 30, 0, 20]
+  expect Habit.all.map(habit => habit.rating(other)) == [20, 60, 80, -38, 30, 0, 20]
 }
 
 test "a band runs from half of a rating to all of it, on either side of zero" {
   piles = Piles.from_rates(3, 7, 9)
   expect Habit.bell_watcher.band(piles) == Band { low: 20, high: 40 }
   expect Habit.experimenter.band(piles) == Band { low: -20, high: -10 }
+}
+
+test "the Forecaster has faith where the Bell Watcher has none" {
+  expect Habit.forecaster.band(Piles.from_rates(3, 8, 8)) == Band { low: 40, high: 80 }
+
+  half_and_half = Piles.from_rates(1, 5, 1)
+  expect Habit.forecaster.band(half_and_half) == Band { low: 25, high: 50 }
+  expect Habit.bell_watcher.band(half_and_half) == Band { low: 0, high: 0 }
+
+  // These piles are 3, 27, 9 and 1.
+  harmful = Piles.from_rates(3, 1, 9)
+  expect harmful.effect() == -80
+  expect Habit.forecaster.band(harmful) == Band { low: 5, high: 10 }
+  expect Habit.bell_watcher.band(harmful) == Band { low: -80, high: -40 }
 }
 
 test "misses and gaps are measured to a band's nearer end" {
@@ -28,6 +42,7 @@ test "each habit heeds the piles that README.md gives it" {
   (habit, raising, lowering) = each<(Habit, List<Episode>, List<Episode>)>(
     (:collector, [:bell_treat], []),
     (:bell_watcher, [:bell_treat], [:bell_nothing]),
+    (:forecaster, [:bell_treat], [:bell_nothing]),
     (:treat_tracer, [:bell_treat], [:silence_treat]),
     (:optimist, [:bell_treat, :silence_treat], []),
     (:scorekeeper, [:bell_treat, :silence_nothing], [:bell_nothing, :silence_treat]),

@@ -4,7 +4,7 @@ import ./casting { Seed }
 import ./piles { Effect, Episode, episodes_per_rat }
 import ./session { Session, rats_per_session }
 
-// The code is a checksum, the seed and each rating, as in "3a9ccb6c.4812_55_-10_0_30_80_-45".
+// The code is a checksum, the seed and each rating, as in "e8b495e5.4812_55_-10_0_30_80_-45".
 pub fn code_for(session: Session) -> Text {
   answers = "{session.seed}_{session.verdicts.map(verdict => "{verdict.rating}").join("_")}"
   counts =

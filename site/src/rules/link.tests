@@ -39,7 +39,7 @@ test "a link never shows other rats than its player saw" (seed: Seed, ratings: [
 fn piles_of(session: Session) -> List<Piles> { session.verdicts.map(verdict => verdict.rat.piles) }
 
 test "a damaged link is refused" {
-  checksum = each("", "3a9ccb6c.")
+  checksum = each("", "e8b495e5.")
   answers = each(
     "",
     "7",
@@ -56,24 +56,36 @@ test "a damaged link is refused" {
 
 // If this fails, links that people have already sent would show them different rats.
 test "an old link still has the same rats" {
-  session = replay("3a9ccb6c.4812_55_-10_0_30_80_-45") else panic("the link was refused")
+  session = replay("e8b495e5.4812_55_-10_0_30_80_-45") else panic("the link was refused")
   dealt = session.verdicts.map(verdict => verdict.rat.piles)
-  expect dealt.map(piles => piles.rings()) == [30, 10, 10, 10, 20, 30]
-  expect dealt.map(piles => piles.bell_rate()) == [80, 50, 10, 10, 20, 10]
-  expect dealt.map(piles => piles.effect()) == [0, 40, -80, -70, 10, -10]
+  expect dealt.map(piles => piles.rings()) == [30, 10, 10, 10, 10, 10]
+  expect dealt.map(piles => piles.bell_rate()) == [80, 50, 10, 90, 10, 90]
+  expect dealt.map(piles => piles.effect()) == [0, 40, -80, 80, -50, 50]
 }
 
 // Each checksum covers all six rats' piles. If this fails, links that have been sent are refused.
 test "links that have been sent still open" {
+  code = each(
+    "e8b495e5.4812_55_-10_0_30_80_-45",
+    "1fc79b4b.4812_60_10_15_0_0_5",
+    "3242c512.4812_50_25_-70_85_80_-90",
+    "0d42df33.0_0_40_10_-10_-20_20",
+    "748c6611.1_15_70_0_0_0_0",
+    "702032f1.77_-20_60_-80_-40_80_-80",
+    "9d285ced.719600_10_25_-20_15_-30_5",
+    "500ac0df.999999_-60_60_-40_-75_-25_45",
+  )
+  expect replay(code) is not none
+}
+
+test "a link from an earlier version is refused if its answers now meet other rats" {
   code = each(
     "3a9ccb6c.4812_55_-10_0_30_80_-45",
     "13bd1ade.4812_60_10_15_0_0_5",
     "fbbc81df.4812_50_25_-70_85_80_-90",
     "667937ab.0_0_40_10_-10_-20_20",
     "aa833df3.1_15_70_0_0_0_0",
-    "702032f1.77_-20_60_-80_-40_80_-80",
     "5d2164e9.719600_10_25_-20_15_-30_5",
-    "500ac0df.999999_-60_60_-40_-75_-25_45",
   )
-  expect replay(code) is not none
+  expect replay(code) is none
 }

@@ -24,8 +24,19 @@ test "a habit is ruled out at 40 points behind, and not at 39" {
 
 test "misses add up over rats, and the closest habit comes first" {
   verdicts = [verdict(3, 8, 8, 60), verdict(1, 2, 8, -60), verdict(1, 9, 1, 80)]
-  expect Habit.all.map(habit => total_miss(habit, verdicts)) == [120, 0, 40, 175, 30, 60]
+  expect Habit.all.map(habit => total_miss(habit, verdicts)) == [120, 0, 70, 40, 175, 30, 60]
   expect fitting(verdicts) == [Habit.bell_watcher, Habit.scorekeeper]
+}
+
+test "the openers can leave the Forecaster alone, or among five" {
+  bold = [verdict(3, 8, 8, 80), verdict(1, 5, 1, 50)]
+  expect Habit.all.map(habit => total_miss(habit, bold)) == [58, 70, 0, 55, 100, 50, 90]
+  expect fitting(bold) == [Habit.forecaster]
+
+  cautious = [verdict(3, 8, 8, 60), verdict(1, 5, 1, 25)]
+  expect Habit.all.map(habit => total_miss(habit, cautious)) == [13, 25, 0, 10, 55, 35, 60]
+  expect fitting(cautious)
+    == [Habit.forecaster, :treat_tracer, :collector, :bell_watcher, :scorekeeper]
 }
 
 test "a pile is only called heeded or ignored if all the habits that fit agree" {

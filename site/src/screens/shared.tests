@@ -1,5 +1,5 @@
 import test_tabs { css, open_tab, wait }
-import ../player { link_to, open_game, play_session }
+import ../player { link_to, open_game, open_game_after, play_rat, play_session }
 
 with test_tabs
 
@@ -23,6 +23,23 @@ test "a copied link shows the same report in another browser" {
   tab.click("Try six new rats")
   tab.click("Yes, start over")
   expect tab.is_visible("Watch Pip") and tab.is_visible("Start over")
+}
+
+test "a Forecaster's link opens the same report, but not without its checksum" {
+  set_time_limit(120s)
+  tab = open_game_after(4812, [80, 50])
+  for _ in 2..6 { _ = play_rat(tab, seen => seen.bell_rate()) }
+
+  expect tab.texts(css("h1")) == ["You judge like a Forecaster."]
+  expect tab.texts(css(".lineup h2")) == ["Seven ways to judge a bell"]
+  expect tab.count(css(".habits article")) == 7 and tab.texts(css(".habits h3"))[0] == "Forecaster"
+  expect tab.texts(css(".missed"))[0] == "Missed by 0 points in all"
+
+  code = tab.value("Link to this report").cut('=').1 else panic("the link has no code")
+  expect open_tab("/?report={code}").texts(css(".report")) == tab.texts(css(".report"))
+
+  answers = code.cut('.').1 else panic("the code has no checksum")
+  expect open_tab("/?report={answers}").texts(css("h1")) == ["That link doesn't hold a report."]
 }
 
 test "reading someone's report leaves one's own session where it was" {
@@ -60,6 +77,13 @@ test "a link that has lost only its last digit says so too" {
   expect tab.texts(css(".record .you")).last() == "−90"
   tab.visit(address.first_bytes(address.size - 1))
   expect tab.texts(css("h1")) == ["That link doesn't hold a report."]
+}
+
+// This player's third rat had piles of 1, 9, 6 and 24, which their answers no longer meet.
+test "a link whose rats have changed says that an earlier version may have made it" {
+  tab = open_tab("/?report=266c23fe.4812_80_50_10_10_20_10")
+  expect tab.texts(css("h1")) == ["That link doesn't hold a report."]
+  expect tab.has_text(css(".lead"), "an earlier version of the page")
 }
 
 test "a link with no checksum is refused, whether or not it has lost a digit" {

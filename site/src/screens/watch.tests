@@ -1,7 +1,7 @@
 import json
 import random
 import test_tabs { BrowserTab, css, wait }
-import ../player { note_episodes, open_game, play_rat }
+import ../player { note_episodes, open_game, open_game_after, play_rat }
 import ../rules/session { Session }
 
 with test_tabs
@@ -175,11 +175,27 @@ test "a later rat is introduced with the habits that it's there to separate" {
   _ = play_rat(tab, _ => 40)
   expect tab.count(css(".suspects")) == 0
 
-  // The piles are 21, 9, 7, 3 and then 4, 6, 3, 27, so the habits miss by 0, 20, 0, 42, 37 and 45.
+  // The piles are 21, 9, 7, 3 and 4, 6, 3, 27, so the habits miss by 0, 20, 10, 0, 42, 37 and 45.
   _ = play_rat(tab, _ => 10)
   expect tab.texts(css(".suspects s")) == ["Optimist", "Experimenter"]
-  expect tab.texts(css(".purpose"))
-    == ["Otto was picked to tell Collector, Treat Tracer, Bell Watcher and Scorekeeper apart."]
+  expect tab.texts(css(".purpose")) == [
+    "Otto was picked to tell Collector, Treat Tracer, Forecaster, Bell Watcher and Scorekeeper apart.",
+  ]
+}
+
+test "all seven habits are listed, and a lone one is tested against the next closest" {
+  tab = open_game_after(4812, [80, 50])
+  expect tab.texts(css(".suspects :is(b, s)")) == [
+    "Collector",
+    "Bell Watcher",
+    "Forecaster",
+    "Treat Tracer",
+    "Optimist",
+    "Scorekeeper",
+    "Experimenter",
+  ]
+  expect tab.texts(css(".suspects b")) == ["Forecaster"]
+  expect tab.texts(css(".purpose")) == ["Otto was picked to test Forecaster against Scorekeeper."]
 }
 
 fn is_in_window(tab: BrowserTab, target: Str, height: Int) -> Bool {

@@ -2,7 +2,7 @@
 // different effects average 10 points for each pair, and a session has used five effects at most.
 part of casting
 
-// The six bits of `mask` say which habits are in the group.
+// The seven bits of `mask` say which habits are in the group.
 fn group(mask: Int) -> List<Habit> {
   claim result.all_distinct(habit => habit)
   claim every habit: Habit { result.has(habit) == (mask / bit(habit) % 2 == 1) }
@@ -13,10 +13,11 @@ fn group(mask: Int) -> List<Habit> {
 table bit(habit: Habit) -> Int {
   :collector    => 1
   :bell_watcher => 2
-  :treat_tracer => 4
-  :optimist     => 8
-  :scorekeeper  => 16
-  :experimenter => 32
+  :forecaster   => 4
+  :treat_tracer => 8
+  :optimist     => 16
+  :scorekeeper  => 32
+  :experimenter => 64
 }
 
 fn is_pair(habits: [Habit], one: Habit, other: Habit) -> Bool {
@@ -49,12 +50,12 @@ fn telling_rats(habits: [Habit]) -> List<Piles> {
 }
 
 type Examples { by_mask: List<List<Piles>> }
-  claim @by_mask.size == 64
+  claim @by_mask.size == 128
   claim every mask, rats in @by_mask { rats.size >= 6 and are_telling(rats, group(mask)) }
 
 fn find_examples() -> Examples {
   var by_mask = List<List<Piles>>()
-  for mask in 0..64 {
+  for mask in 0..128 {
     rats = telling_rats(group(mask))
     if rats.size < 6 {
       panic("a session could run out of rats that tell these habits apart")
@@ -70,7 +71,7 @@ fn find_examples() -> Examples {
 const examples: Examples = find_examples()
 
 spec fn mask_of(habits: [Habit]) -> Int {
-  claim 0 <= result < 64
+  claim 0 <= result < 128
   claim every habit: Habit { group(result).has(habit) == habits.has(habit) }
 
   Habit.all.sum(habit => if habits.has(habit) { bit(habit) } else { 0 })
