@@ -59,7 +59,24 @@ pub proof fn pulls_follow_the_formulas(habit: Habit, pile: Episode, counts: Coun
     :lowers => now.above * was.below < was.above * now.below
     :ignored => now.above * was.below == was.above * now.below
   } by {
+    if habit == :experimenter { pulls_on_the_true_effect(pile, counts) }
     cases habit
+  }
+}
+
+// Multiplied out, the change in the true effect is one count times a square.
+proof fn pulls_on_the_true_effect(pile: Episode, counts: Counts) {
+  spec was = formula(:experimenter, counts)
+  spec now = formula(:experimenter, with_one_more(counts, pile))
+  spec rings = counts.bell_treat + counts.bell_nothing
+  spec silences = counts.silence_treat + counts.silence_nothing
+  claim now.above * was.below - was.above * now.below == match pile {
+    :bell_treat => counts.bell_nothing * silences * silences
+    :bell_nothing => -counts.bell_treat * silences * silences
+    :silence_treat => -counts.silence_nothing * rings * rings
+    :silence_nothing => counts.silence_treat * rings * rings
+  } by {
+    cases pile
   }
 }
 

@@ -46,5 +46,11 @@ proof fn sum_by_habit(habits: [Habit], term: fn(Habit) -> Int) {
 
   claim habits.sum(term) == Habit.all.sum(habit => if habits.has(habit) { term(habit) } else { 0 })
 
-  if not habits.is_empty() { sum_by_habit(habits[..habits.size - 1], term) }
+  if habits.is_empty() { return }
+
+  (earlier, last) = (habits[..habits.size - 1], habits[habits.size - 1])
+  sum_by_habit(earlier, term)
+  prove not earlier.has(last)
+  prove every habit: Habit { habits.has(habit) == (earlier.has(habit) or habit == last) }
+  cases last
 }

@@ -74,7 +74,26 @@ spec fn mask_of(habits: [Habit]) -> Int {
   claim 0 <= result < 128
   claim every habit: Habit { group(result).has(habit) == habits.has(habit) }
 
-  Habit.all.sum(habit => if habits.has(habit) { bit(habit) } else { 0 })
+  mask = Habit.all.sum(habit => if habits.has(habit) { bit(habit) } else { 0 })
+  prove every habit: Habit { (mask / bit(habit) % 2 == 1) == habits.has(habit) } by { cases habit }
+  mask
+}
+
+// All that matters about a list of habits is which ones are in it.
+proof fn same_habits_score_the_same(piles: Piles, habits: [Habit], same: [Habit]) {
+  require every habit: Habit { same.has(habit) == habits.has(habit) }
+
+  claim pair_count(same) == pair_count(habits) and score(piles, same) == score(piles, habits)
+
+  prove every one: Habit {
+    Habit.all.count(other => is_pair(same, one, other))
+      == Habit.all.count(other => is_pair(habits, one, other))
+  }
+
+  prove every one: Habit {
+    Habit.all.sum(other => pair_points(piles, same, one, other))
+      == Habit.all.sum(other => pair_points(piles, habits, one, other))
+  }
 }
 
 proof fn a_telling_rat_is_left(habits: [Habit], verdicts: [Verdict]) {
@@ -87,8 +106,7 @@ proof fn a_telling_rat_is_left(habits: [Habit], verdicts: [Verdict]) {
   mask = mask_of(habits)
   rats = examples.by_mask[mask]
   if rats.first_where(piles => is_new(piles, verdicts)) is some(piles) {
-    prove pair_count(group(mask)) == pair_count(habits)
-    prove score(piles, group(mask)) == score(piles, habits)
+    same_habits_score_the_same(piles, habits, group(mask))
   } else {
     pigeonhole(rats, piles => piles.effect(), verdicts.map(verdict => verdict.rat.piles.effect()))
   }
