@@ -75,8 +75,6 @@ proof fn pulls_on_the_true_effect(pile: Episode, counts: Counts) {
     :bell_nothing => -counts.bell_treat * silences * silences
     :silence_treat => -counts.silence_nothing * rings * rings
     :silence_nothing => counts.silence_treat * rings * rings
-  } by {
-    cases pile
   }
 }
 
