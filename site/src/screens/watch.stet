@@ -81,6 +81,7 @@ view Introduction(character: Character, earlier: List<Verdict>) {
           </li>
         }
       </ul>
+      <p>"Later answers can bring back a habit that's been struck out."</p>
       <p class="purpose">"{character.title} was picked {words.purpose(earlier)}."</p>
     </div>
   }

@@ -198,6 +198,16 @@ test "all seven habits are listed, and a lone one is tested against the next clo
   expect tab.texts(css(".purpose")) == ["Otto was picked to test Forecaster against Scorekeeper."]
 }
 
+test "a habit that's struck out can come back, and the list says so" {
+  tab = open_game_after(4812, [80, 50])
+  expect tab.texts(css(".suspects s")).has("Treat Tracer")
+  expect tab.has_text(css(".suspects"), "Later answers can bring back a habit")
+
+  // Otto's piles are 5, 5, 27 and 3, so the misses are now 104, 110, 65, 55, 170, 50 and 90.
+  _ = play_rat(tab, _ => -40)
+  expect tab.texts(css(".suspects b")) == ["Forecaster", "Treat Tracer", "Scorekeeper"]
+}
+
 fn is_in_window(tab: BrowserTab, target: Str, height: Int) -> Bool {
   box = tab.bounding_box(target)
   box.y > -1.0 and box.y + box.height < F64(height) + 1.0
