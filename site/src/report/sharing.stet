@@ -24,6 +24,7 @@ pub view Sharing(session: Session, on.start_over) {
       "This link holds your whole report, and nothing is sent anywhere until you send it. "
       "Six answers make a sketch and not a measurement, so try again and see whether it holds."
     </p>
+    <p class="keep">"Closing this tab loses your report, unless you keep the link."</p>
     <div class="row">
       <input readonly aria-label="Link to this report" value={@address}/>
       <button on.click={await copy_link()}><Icon name={icons.link}/>"Copy link"</button>

@@ -42,6 +42,16 @@ test "a Forecaster's link opens the same report, but not without its checksum" {
   expect open_tab("/?report={answers}").texts(css("h1")) == ["That link doesn't hold a report."]
 }
 
+test "a report goes with its tab, and its player is told so beside the link" {
+  tab = open_game_after(4812, [80, 50, 50, 90, 40, 10])
+  expect tab.has_text(
+    css(".sharing"),
+    "Closing this tab loses your report, unless you keep the link.",
+  )
+  tab.close()
+  expect open_tab("/").is_visible("Cause, or coincidence?")
+}
+
 test "reading someone's report leaves one's own session where it was" {
   tab = open_game()
   tab.click("Watch Pip")
