@@ -19,3 +19,15 @@ text { fill: var(--muted-foreground); font-size: 11.5px; }
 .band { fill: light-dark(#a9bcc4, #5d747e); }
 .miss { stroke: var(--you); stroke-width: 1.5; stroke-dasharray: 2 2.5; }
 .answer { fill: var(--you); stroke: var(--sheet); stroke-width: 1.5; }
+
+/* The closest habit has the top row to itself, so the other six fill their rows in twos or threes.
+   Its chart goes beside its words if there's room. */
+.lineup { container-type: inline-size; }
+.sheet:first-child { grid-column: 1 / -1; }
+
+@container (min-width: 39.25rem) {
+  .sheet:first-child { display: grid; grid-template: 1fr auto 1fr / 1fr min(50%, 26rem); column-gap: 2.5rem; }
+  .sheet:first-child header { align-self: end; justify-content: start; gap: 0.9rem; }
+  .sheet:first-child .question { font-size: 1.3rem; }
+  .sheet:first-child svg { grid-area: 1 / 2 / -1; }
+}

@@ -144,6 +144,19 @@ test "each habit's chart has its own bands, the player's answers, and the total 
   expect tab.texts(css(".experimenter .missed")) == ["Missed by {missed} points in all"]
 }
 
+test "the seven cards leave no row part empty, on a desktop, a tablet or a phone" {
+  set_time_limit(120s)
+  tab = open_tab(link_to(4812, [80, 50, 50, 90, 40, 10]))
+  for (width, rows) in [(1920, 3), (1280, 3), (800, 4), (680, 4), (660, 7), (340, 7)] {
+    tab.resize(width, 800)
+    whole = tab.bounding_box(css(".habits"))
+    boxes = List.filled_by(7, index => tab.bounding_box(css(".habits > :nth-child({index + 1})")))
+    expect boxes.count(box => box.x < whole.x + 1.0) == rows
+    expect boxes.count(box => box.x + box.width > whole.x + whole.width - 1.0) == rows
+    expect not tab.overflows_horizontally(css("html"))
+  }
+}
+
 test "each dotted line runs from an answer to the nearer end of its bar" {
   tab = open_tab(link_to(4812, [55, -10, 0, 30, 80, -45]))
 
