@@ -36,6 +36,23 @@ test "a link never shows other rats than its player saw" (seed: Seed, ratings: [
   if replay(code_for(saved)) is some(shown) { expect piles_of(shown) == piles_of(saved) }
 }
 
+// A changed answer may or may not call for other rats after it.
+test "whatever saved session is resumed, the link at its end opens" (
+  seed: Seed,
+  ratings: [Effect; 6],
+  changed: Effect,
+) {
+  answered = each(1..=6)
+  saved = json.encode(play(seed, ratings[..answered]))
+  edited = saved.replace("\"rating\":{ratings[0]}}", "\"rating\":{changed}}")
+  expect Session.from_saved(saved) is not none and (edited == saved) == (changed == ratings[0])
+
+  var session = Session.from_saved(edited) else return
+  for rating in ratings[answered..] { playing.answer(edit session, rating) }
+
+  expect replay(code_for(session)) == session
+}
+
 fn piles_of(session: Session) -> List<Piles> { session.verdicts.map(verdict => verdict.rat.piles) }
 
 test "a damaged link is refused" {
