@@ -1,0 +1,69 @@
+// Reads a teacher's list, a pupil to a line, into those who count and the lines that don't.
+import url
+import ./summary { Shelf, Summary, summarize }
+
+const between_words = ascii_set(" \t,")
+const around_name = ascii_set(" \t,:")
+
+// A browser drops these from the end of an address.
+const control_characters = ascii_set_where(c => c < ' ')
+
+pub data Pupil { key line: Int, name: Text, report: Summary, is_name_repeated: Bool = false }
+
+pub type Reason = no_link | several_links | does_not_open | same_report(line: Int)
+pub data LeftOut { key line: Int, reason: Reason }
+
+pub data Roll { pupils: List<Pupil> = [], left_out: List<LeftOut> = [] }
+
+pub fn read_list(text: Str, edit shelf: Shelf) -> Roll {
+  var roll = Roll {}
+  for index, written in text.lines() {
+    if not written.is_blank() { roll.add(index + 1, written, edit shelf) }
+  }
+
+  Roll { ..roll, pupils: mark_repeats(roll.pupils) }
+}
+
+fn Roll.add(edit self, line: Int, written: Str, edit shelf: Shelf) {
+  links = links_in(written)
+  [link] = links else {
+    @left_out.push(LeftOut {
+      line,
+      reason: if links.is_empty() { :no_link } else { :several_links },
+    })
+
+    return
+  }
+
+  report = shelf.open(code_in(link)) else {
+    @left_out.push(LeftOut { line, reason: :does_not_open })
+    return
+  }
+
+  if @pupils.first_where(pupil => pupil.report.code == report.code) is some(first) {
+    @left_out.push(LeftOut { line, reason: :same_report(first.line) })
+    return
+  }
+
+  name = written.cut_text(link).0.trim_chars(around_name)
+  @pupils.push(Pupil { line, name: if name.is_empty() { by_line(line) } else { name }, report })
+}
+
+fn links_in(written: Str) -> List<Str> {
+  written.split_in(between_words).filter(word => word.contains("report="))
+}
+
+// The code that this page would read from a link's query, or "" if there's none.
+fn code_in(link: Str) -> Text {
+  query = link.trim_end_chars(control_characters).cut('?').1 else return ""
+  url.find_param(query.cut('#').0, "report") else ""
+}
+
+fn by_line(line: Int) -> Text { "Line {line}" }
+
+fn mark_repeats(pupils: [Pupil]) -> List<Pupil> {
+  pupils.map(pupil => {
+    is_name_repeated = pupils.any(other => other.line != pupil.line and other.name == pupil.name)
+    Pupil { ..pupil, is_name_repeated }
+  })
+}
