@@ -9,6 +9,9 @@
 
 main { align-self: center; padding: 0; }
 
+/* A centered page would move the teacher's box whenever a line was added to what's below it. */
+main.from-the-top { align-self: start; }
+
 .masthead { display: flex; flex-wrap: wrap; align-items: center; gap: 0.5rem 1rem; padding: 1rem 0 1.25rem; }
 
 .name { display: flex; flex: 1; align-items: center; gap: 0.5rem; margin: 0; font: 700 1.2rem var(--font-heading); white-space: nowrap; }

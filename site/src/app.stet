@@ -4,7 +4,9 @@ import widgets/dialog
 import widgets/tooltips
 import ./art/cast { Character, Portrait }
 import ./art/props { Bell }
+import ./classroom/classroom { Classroom }
 import ./playback
+import ./register
 import ./report/report { Report }
 import ./report/sharing { Sharing }
 import ./rules/beats { Beat }
@@ -35,13 +37,21 @@ view Page() {
         <svg viewBox="-46 -4 92 92" aria-hidden="true"><Bell color="#e8764a"/></svg>
         "Does the Bell Work?"
       </p>
-      if @shared_code is none {
+      if register.is_open {
+        <a class="button" href="./">"Back to the game"</a>
+      } else if @shared_code is none {
         <Progress turn={sitting.session.turn()}/>
         <Tools/>
       }
     </header>
-    <main>
-      if @shared_code is some(code) { <Shared code={code}/> } else { <Game/> }
+    <main class.from-the-top={register.is_open}>
+      if @shared_code is some(code) {
+        <Shared code={code}/>
+      } else if register.is_open {
+        <Classroom/>
+      } else {
+        <Game/>
+      }
     </main>
     <dialog.ConfirmDialog/>
     <tooltips.Tooltips/>

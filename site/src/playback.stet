@@ -83,7 +83,7 @@ task pause_when_hidden {
   }
 }
 
-// Back can lead to a shared report, which covers the box.
+// Back can lead to a shared report or the class page, which covers the box.
 task pause_when_leaving {
   restart on router.url
 

@@ -1,6 +1,7 @@
 // The end of the player's own report: a link to send, and another go.
 import browser
 import icons { Icon }
+import ../classroom/entrance { ForTeachers }
 import ../rules/link
 import ../rules/session { Session }
 
@@ -31,5 +32,6 @@ pub view Sharing(session: Session, on.start_over) {
       <button class="primary" on.click={on.start_over()}>"Try six new rats"</button>
     </div>
     <p class="muted" role="status">{@notice}</p>
+    <ForTeachers/>
   </section>
 }

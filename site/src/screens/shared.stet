@@ -1,4 +1,5 @@
 // Shows a report that came by a link. It leaves this tab's own session alone.
+import ../classroom/entrance { ForTeachers }
 import ../report/report { Report }
 import ../rules/link
 
@@ -10,7 +11,7 @@ pub view Shared(code: Str) {
       <p>
         "This is a shared report, so “you” is whoever played. It gives the game away, so play first."
       </p>
-      <Invitation/>
+      <div class="row"><ForTeachers/><Invitation/></div>
     </aside>
     <Report session={session}/>
   } else {

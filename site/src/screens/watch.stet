@@ -2,6 +2,7 @@
 import icons { Icon }
 import ../art/cast { Character, character_for }
 import ../art/scene { Scene }
+import ../classroom/entrance { ForTeachers }
 import ../playback { Pace }
 import ../rules/casting { opener_count }
 import ../rules/habits { Habit }
@@ -37,6 +38,7 @@ pub view Watch(earlier: List<Verdict>, seen: Int) {
           <Icon name={icons.play}/>
           "Watch {@character.title}"
         </button>
+        if @turn == 0 { <ForTeachers/> }
       }
     </section>
   </div>

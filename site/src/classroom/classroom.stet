@@ -1,0 +1,59 @@
+// The teacher's page: a list of a class's links, and what their reports add up to.
+import ../register
+import ../rules/roll { Reason, Roll }
+
+pub view Classroom() {
+  <div class="classroom">
+    <section class="panel">
+      <p class="eyebrow">"For teachers"</p>
+      <h1 tabindex="-1" autofocus>"See the whole class"</h1>
+      <p class="lead">
+        "Have each pupil play to the end, and send you the link from their report. Put the links "
+        "here, a pupil to a line, with a name in front if you like."
+      </p>
+      <Box/>
+      <Attendance roll={register.roll}/>
+    </section>
+  </div>
+}
+
+// A browser's spelling checker may send what's typed away, and its autofill may keep it.
+view Box() {
+  <div class="box">
+    <textarea
+      aria-label="Names and links"
+      placeholder="Name and link"
+      wrap="off"
+      spellcheck="false"
+      autocomplete="off"
+      translate="no"
+      value={register.text}
+      on.input={register.set_text(value)}
+    ></textarea>
+    <small class="muted">"The list stays in this tab, and goes when you close it."</small>
+  </div>
+}
+
+view Attendance(roll: Roll) {
+  (counted, left_out) = (roll.pupils.size, roll.left_out.size)
+
+  <p class="attendance" role="status">
+    if counted + left_out > 0 {
+      "{counted.with_noun("line", "lines")} counted, {left_out} not counted."
+    }
+  </p>
+  if left_out > 0 {
+    <ul class="left-out" aria-label="Lines that weren't counted">
+      for left in roll.left_out { <li><b>"Line {left.line}:"</b>" {explain(left.reason)}"</li> }
+    </ul>
+  }
+}
+
+fn explain(reason: Reason) -> Text {
+  match reason {
+    :no_link => "no link"
+    :several_links => "more than one link"
+    :does_not_open => "the link doesn't open"
+    :same_report(line) => "the same report as line {line}"
+  }
+}

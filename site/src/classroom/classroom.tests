@@ -1,0 +1,128 @@
+import test_tabs { BrowserTab, css, open_tab, wait }
+import ../player { link_to, open_game, open_game_after }
+import ../rules/pupils { a, b, nine_untidy_lines, six_desks }
+import ./teacher { attendance, box, open_class, paste_list }
+
+with test_tabs
+
+const five_reasons: List<Text> = [
+  "Line 4: the same report as line 1",
+  "Line 5: no link",
+  "Line 6: more than one link",
+  "Line 7: the link doesn't open",
+  "Line 8: the link doesn't open",
+]
+
+fn gives_the_bells_away(tab: BrowserTab) -> Bool {
+  shown = tab.screen().lower_ascii()
+  ["useless", "generous", "stingy", "faith", "true effect"].any(word => shown.contains(word))
+}
+
+test "the first screen and both kinds of report lead to the class page" {
+  tab = match each(0..3) {
+    0 => open_tab("/")
+    1 => open_game_after(4812, [80, 50, 50, 90, 40, 10])
+    else => open_tab(link_to(4812, [80, 50, 50, 90, 40, 10]))
+  }
+
+  tab.click("For teachers")
+  expect tab.address() == "/?class" and tab.texts(css("h1")) == ["See the whole class"]
+  expect attendance(tab) == "" and not gives_the_bells_away(tab)
+}
+
+test "an address with both a report and a class still opens the report" {
+  code = "0e784e34.4812_80_50_50_90_40_10"
+  tab = open_tab(each("/?class&report={code}", "/?report={code}&class=7b"))
+  expect tab.texts(css("h1")) == ["You judge like a Forecaster."] and gives_the_bells_away(tab)
+  expect not tab.is_visible("Back to the game")
+}
+
+test "the lines that weren't counted are listed with their reasons" {
+  tab = open_class(six_desks)
+  expect attendance(tab) == "6 lines counted, 0 not counted." and tab.count(css(".left-out")) == 0
+  paste_list(tab, nine_untidy_lines)
+  expect attendance(tab) == "3 lines counted, 5 not counted."
+  expect tab.texts(css(".left-out li")) == five_reasons
+}
+
+test "the page follows each key, and gives nothing away until someone is counted" {
+  tab = open_tab("/?class")
+  tab.type(box, "Ann {b.first_bytes(b.size - 1)}")
+  expect attendance(tab) == "0 lines counted, 1 not counted." and not gives_the_bells_away(tab)
+  expect tab.texts(css(".left-out li")) == ["Line 1: the link doesn't open"]
+  tab.press("0")
+  expect attendance(tab) == "1 line counted, 0 not counted."
+}
+
+test "a link counts exactly when the part from its question mark on opens a report" {
+  code = "0e784e34.4812_80_50_50_90_40_10"
+  query = each(
+    "?report={code}#top",
+    "?from=mail&report={code}",
+    "?from=100%&report={code}",
+    "?report={code.replace(".", "%2e")}",
+    "?%72eport={code}&report=",
+    "?report={code}&report=7",
+    "?report=7&report={code}",
+    "?report&report={code}",
+    "?myreport={code}",
+    "??report={code}",
+    "?from=mail;report={code}",
+    "?from=mail#&report={code}",
+    "?to=/?report={code}",
+    "?report={code}.",
+    "?report={code}+",
+    "?report={code}%20",
+    "?report={code.upper_ascii()}",
+  )
+  opens = open_tab("/{query}").is_visible("Your report")
+  expect attendance(open_class("Ann https://other.example/a{query}")).starts_with("1") == opens
+}
+
+test "the game waits where it was, and the list outlasts starting over" {
+  tab = open_game()
+  tab.click("Watch Pip")
+  wait(9300ms)
+  expect tab.is_visible("10 of 40 episodes seen")
+  tab.visit("/?class")
+  paste_list(tab, six_desks)
+  wait(1m)
+  tab.click("Back to the game")
+  expect tab.is_visible("Rat 1 of 6") and tab.is_visible("10 of 40 episodes seen")
+
+  tab.click("Start over")
+  tab.click("Yes, start over")
+  tab.click("For teachers")
+  expect attendance(tab) == "6 lines counted, 0 not counted."
+}
+
+test "going back to the class page stops the episodes that it covers" {
+  tab = open_game()
+  tab.click("For teachers")
+  tab.click("Back to the game")
+  tab.click("Watch Pip")
+  wait(2s)
+  tab.back()
+  wait(1m)
+  tab.click("Back to the game")
+  expect tab.is_visible("2 of 40 episodes seen")
+}
+
+test "each tab has its own list, which survives a reload and goes with the tab" {
+  (first, second) = (open_class(six_desks), open_class("Ann {a}"))
+  first.reload()
+  expect first.value(box) == six_desks and attendance(first) == "6 lines counted, 0 not counted."
+  expect second.value(box) == "Ann {a}" and attendance(second) == "1 line counted, 0 not counted."
+
+  first.close()
+  next = open_tab("/?class")
+  expect next.value(box) == "" and attendance(next) == "" and not gives_the_bells_away(next)
+  expect next.stored_keys(each(:local, :device, :unsent)).is_empty()
+}
+
+test "the list is still counted when the browser won't save it" {
+  tab = open_tab("/?class")
+  tab.set_storage_full(true)
+  paste_list(tab, six_desks)
+  expect tab.value(box) == six_desks and attendance(tab) == "6 lines counted, 0 not counted."
+}

@@ -1,0 +1,18 @@
+// What the class page's tests do and read, as a teacher would.
+import test_tabs { BrowserTab, css, open_tab }
+
+pub const box = "Names and links"
+
+// Pastes a list in place of whatever is in the box.
+pub fn paste_list(tab: BrowserTab, text: Str) {
+  tab.type(box, "")
+  tab.paste(box, text)
+}
+
+pub fn open_class(text: Str) -> BrowserTab {
+  tab = open_tab("/?class")
+  paste_list(tab, text)
+  tab
+}
+
+pub fn attendance(tab: BrowserTab) -> Text { tab.texts(css(".attendance")).join("") }
