@@ -2,9 +2,16 @@
 import ./rules/casting
 import ./rules/piles { Effect, Piles }
 import ./rules/suspects { Verdict }
+import ./rules/trust { Trust }
 
 pub fn signed(points: Int) -> Text {
   if points > 0 { "+{points}" } else if points < 0 { "−{-points}" } else { "0" }
+}
+
+// Writes a number of half points, so 35 is "+17.5".
+pub fn signed_halves(halves: Int) -> Text {
+  if halves % 2 == 0 { return signed(halves / 2) }
+  "{if halves > 0 { "+" } else { "−" }}{halves.abs() / 2}.5"
 }
 
 // Says what a place on the rating scale means.
@@ -49,11 +56,10 @@ pub fn purpose(earlier: [Verdict]) -> Text {
 
 // Compares the ratings of the generous, useless bell and of the stingy one that worked.
 pub fn faith(useless: Effect, working: Effect) -> Str {
-  if useless < -10 { return "You blamed a bell that did nothing at all." }
-  if useless <= 10 { return "The generous bell didn't fool you." }
-  if useless > working {
-    return "You trusted a useless bell more than one that worked."
+  match Trust.from_ratings(useless, working) {
+    :more_than_working => "You trusted a useless bell more than one that worked."
+    :some_faith => "A useless bell earned some of your faith."
+    :not_fooled => "The generous bell didn't fool you."
+    :blamed => "You blamed a bell that did nothing at all."
   }
-
-  "A useless bell earned some of your faith."
 }

@@ -1,4 +1,5 @@
 expect [signed(40), signed(0), signed(-5)] == ["+40", "0", "−5"]
+expect [35, 50, 1, 0, -1, -5].map(signed_halves) == ["+17.5", "+25", "+0.5", "0", "−0.5", "−2.5"]
 expect [finding(10), finding(0), finding(-10)] == ["helps", "does nothing", "hurts"]
 
 test "the scale's words point the same way as its number" (rating: Effect) {

@@ -1,8 +1,11 @@
 // The teacher's page: a list of a class's links, and what their reports add up to.
 import ../register
 import ../rules/roll { Reason, Roll }
+import ./believers { Believers }
 
 pub view Classroom() {
+  live reports = register.roll.pupils.map(pupil => pupil.report)
+
   <div class="classroom">
     <section class="panel">
       <p class="eyebrow">"For teachers"</p>
@@ -14,6 +17,7 @@ pub view Classroom() {
       <Box/>
       <Attendance roll={register.roll}/>
     </section>
+    if not @reports.is_empty() { <Believers reports={@reports}/> }
   </div>
 }
 
