@@ -1,5 +1,6 @@
 // The sentences that depend on numbers.
 import ./rules/casting
+import ./rules/habits { Pull }
 import ./rules/piles { Effect, Piles }
 import ./rules/suspects { Verdict }
 import ./rules/trust { Trust }
@@ -52,6 +53,14 @@ pub fn purpose(earlier: [Verdict]) -> Text {
   titles = casting.contenders(earlier).map(habit => "{habit.title}")
   if suspects.fitting(earlier).size == 1 { return "to test {titles[0]} against {titles[1]}" }
   "to tell {listed(titles, "and")} apart"
+}
+
+// Says what a pile was found to do to someone's ratings.
+pub table pull_label(found: Pull?) -> Str {
+  some(:raises)  => "Raises your faith"
+  some(:lowers)  => "Lowers your faith"
+  some(:ignored) => "Ignored"
+  none           => "Can't tell"
 }
 
 // Compares the ratings of the generous, useless bell and of the stingy one that worked.

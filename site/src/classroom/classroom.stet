@@ -2,6 +2,7 @@
 import ../register
 import ../rules/roll { Reason, Roll }
 import ./believers { Believers }
+import ./counts { HabitCounts, PileCounts }
 
 pub view Classroom() {
   live reports = register.roll.pupils.map(pupil => pupil.report)
@@ -17,7 +18,11 @@ pub view Classroom() {
       <Box/>
       <Attendance roll={register.roll}/>
     </section>
-    if not @reports.is_empty() { <Believers reports={@reports}/> }
+    if not @reports.is_empty() {
+      <Believers reports={@reports}/>
+      <PileCounts reports={@reports}/>
+      <HabitCounts reports={@reports}/>
+    }
   </div>
 }
 

@@ -1,6 +1,6 @@
 // The top of the report: the habit that fits, and the piles that it heeds.
 import ../art/card { Card }
-import ../rules/habits { Habit, Pull }
+import ../rules/habits { Habit }
 import ../rules/piles { Episode, episodes_per_rat }
 import ../rules/suspects { Verdict }
 import ../words
@@ -20,12 +20,6 @@ table lookalike(habit: Habit) -> Str? {
   :optimist    => "Counting only the empty dishes gives the very same answers as an Optimist's."
   :scorekeeper => "Counting only the episodes that agree with the bell, or only the rest, gives the very same answers as a Scorekeeper's."
   else         => none
-}
-
-table pull_label(pull: Pull) -> Str {
-  :raises  => "Raises your faith"
-  :lowers  => "Lowers your faith"
-  :ignored => "Ignored"
 }
 
 pub view Diagnosis(verdicts: List<Verdict>) {
@@ -103,7 +97,7 @@ view Pile(pile: Episode, verdicts: List<Verdict>) {
     </svg>
     <div>
       <h3>{pile.label}</h3>
-      <p class="pull">{found.map(pull_label) else "Can't tell"}</p>
+      <p class="pull">{words.pull_label(found)}</p>
       <small>
         "{total(pile, verdicts)} episodes that "
         if proper == :raises { "should raise your faith" } else { "should lower your faith" }

@@ -1,11 +1,27 @@
 // Adds up a class's reports.
-import ./piles { Effect }
+import ./habits { Habit, Pull }
+import ./piles { Effect, Episode }
 import ./summary { Summary }
 import ./trust { Trust }
 
 pub fn with_trust(reports: [Summary], trust: Trust) -> Int {
   reports.count(report => Trust.from_ratings(report.useless, report.stingy) == trust)
 }
+
+pub fn with_pull(reports: [Summary], pile: Episode, pull: Pull?) -> Int {
+  reports.count(report => report.pulls[Int(pile)] == pull)
+}
+
+pub fn given_alone(reports: [Summary], habit: Habit) -> Int {
+  reports.count(report => report.habits == [habit])
+}
+
+pub fn given_among_others(reports: [Summary], habit: Habit) -> Int {
+  reports.count(report => report.habits.size > 1 and report.habits.has(habit))
+}
+
+pub fn given_several(reports: [Summary]) -> Int { reports.count(report => report.habits.size > 1) }
+pub fn given_none(reports: [Summary]) -> Int { reports.count(report => report.habits.is_empty()) }
 
 // This is twice the median, so that one that's halfway between two ratings isn't rounded.
 pub fn median_in_halves(ratings: [Effect]) -> Int {
