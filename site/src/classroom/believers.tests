@@ -75,6 +75,7 @@ test "200 equal ratings can all be seen, on a projector and on a phone" {
 
   tab = open_class(lines.join("\n"))
   expect attendance(tab) == "200 lines counted, 0 not counted." and medians(tab)[0] == "+50"
+  expect tab.count(css(".pupils tbody tr")) == 200
   expect dotted(tab, ".useless").all(rating => 48 <= rating <= 52)
   expect tab.bounding_box(css(".dot-chart")).height < 800.0
 

@@ -3,6 +3,7 @@ import ../register
 import ../rules/roll { Reason, Roll }
 import ./believers { Believers }
 import ./counts { HabitCounts, PileCounts }
+import ./pupil_table { PupilTable }
 
 pub view Classroom() {
   live reports = register.roll.pupils.map(pupil => pupil.report)
@@ -22,6 +23,7 @@ pub view Classroom() {
       <Believers reports={@reports}/>
       <PileCounts reports={@reports}/>
       <HabitCounts reports={@reports}/>
+      <PupilTable pupils={register.roll.pupils}/>
     }
   </div>
 }

@@ -24,7 +24,12 @@ view Bell(title: Str, is_useless: Bool, ratings: List<Effect>) {
         "Median "<b class="you">{words.signed_halves(tally.median_in_halves(ratings))}</b>
       </p>
     </header>
-    <div class="scale" style.--across="{dots.dots_across(heaps)}" role="img" aria-label={describe(heaps, is_useless)}>
+    <div
+      class="scale"
+      style.--across="{dots.dots_across(heaps)}"
+      role="img"
+      aria-label={describe(heaps, is_useless)}
+    >
       for heap, count in heaps key heap {
         rating = rating_under(heap)
         <div class="stop">

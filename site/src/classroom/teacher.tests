@@ -16,3 +16,8 @@ pub fn open_class(text: Str) -> BrowserTab {
 }
 
 pub fn attendance(tab: BrowserTab) -> Text { tab.texts(css(".attendance")).join("") }
+
+// Reads a column of the pupils' table. The first is 1.
+pub fn column(tab: BrowserTab, number: Int) -> List<Text> {
+  tab.texts(css(".pupils tbody td:nth-child({number})"))
+}
