@@ -16,7 +16,20 @@ pub view Classroom() {
         "Have each pupil play to the end, and send you the link from their report. Put the links "
         "here, a pupil to a line, with a name in front if you like."
       </p>
-      <Box/>
+      <label class="hide-names">
+        <input
+          type="checkbox"
+          role="switch"
+          checked={register.hides_names}
+          on.change={register.set_hides_names(checked)}
+        />
+        "Hide names"
+      </label>
+      if register.text_to_show is some(text) {
+        <Box text={text}/>
+      } else {
+        <p class="muted">"Turn that off to see or change the list."</p>
+      }
       <Attendance roll={register.roll}/>
     </section>
     if not @reports.is_empty() {
@@ -29,7 +42,7 @@ pub view Classroom() {
 }
 
 // A browser's spelling checker may send what's typed away, and its autofill may keep it.
-view Box() {
+view Box(text: Str) {
   <div class="box">
     <textarea
       aria-label="Names and links"
@@ -38,7 +51,7 @@ view Box() {
       spellcheck="false"
       autocomplete="off"
       translate="no"
-      value={register.text}
+      value={text}
       on.input={register.set_text(value)}
     ></textarea>
     <small class="muted">"The list stays in this tab, and goes when you close it."</small>

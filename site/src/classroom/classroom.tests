@@ -1,7 +1,7 @@
 import test_tabs { BrowserTab, css, open_tab, wait }
 import ../player { link_to, open_game, open_game_after }
-import ../rules/pupils { a, b, nine_untidy_lines, six_desks }
-import ./teacher { attendance, box, open_class, paste_list }
+import ../rules/pupils { a, b, nine_untidy_lines, seven_desks, six_desks }
+import ./teacher { attendance, box, column, open_class, paste_list }
 
 with test_tabs
 
@@ -79,13 +79,14 @@ test "a link counts exactly when the part from its question mark on opens a repo
   expect attendance(open_class("Ann https://other.example/a{query}")).starts_with("1") == opens
 }
 
-test "the game waits where it was, and the list outlasts starting over" {
+test "the game waits where it was, and the list and the switch outlast starting over" {
   tab = open_game()
   tab.click("Watch Pip")
   wait(9300ms)
   expect tab.is_visible("10 of 40 episodes seen")
   tab.visit("/?class")
   paste_list(tab, six_desks)
+  tab.click("Hide names")
   wait(1m)
   tab.click("Back to the game")
   expect tab.is_visible("Rat 1 of 6") and tab.is_visible("10 of 40 episodes seen")
@@ -93,7 +94,7 @@ test "the game waits where it was, and the list outlasts starting over" {
   tab.click("Start over")
   tab.click("Yes, start over")
   tab.click("For teachers")
-  expect attendance(tab) == "6 lines counted, 0 not counted."
+  expect attendance(tab) == "6 lines counted, 0 not counted." and tab.is_checked("Hide names")
 }
 
 test "going back to the class page stops the episodes that it covers" {
@@ -114,9 +115,12 @@ test "each tab has its own list, which survives a reload and goes with the tab" 
   expect first.value(box) == six_desks and attendance(first) == "6 lines counted, 0 not counted."
   expect second.value(box) == "Ann {a}" and attendance(second) == "1 line counted, 0 not counted."
 
+  first.click("Hide names")
+  expect not second.is_checked("Hide names")
   first.close()
   next = open_tab("/?class")
   expect next.value(box) == "" and attendance(next) == "" and not gives_the_bells_away(next)
+  expect not next.is_checked("Hide names") and next.count(css("h2")) == 0
   expect next.stored_keys(each(:local, :device, :unsent)).is_empty()
 }
 
@@ -125,4 +129,53 @@ test "the list is still counted when the browser won't save it" {
   tab.set_storage_full(true)
   paste_list(tab, six_desks)
   expect tab.value(box) == six_desks and attendance(tab) == "6 lines counted, 0 not counted."
+}
+
+test "the findings come in order" {
+  expect open_class(six_desks).texts(css("h2"))
+    == ["Faith in a useless bell", "The piles that moved them", "How they judge a bell", "Pupils"]
+}
+
+fn shows_a_desk(tab: BrowserTab) -> Bool {
+  attributes = ["aria-label", "title", "data-tip", "data-label", "href", "id", "value"]
+  tab.screen().contains("Desk")
+    or tab.title().contains("Desk")
+    or attributes.any(name => tab.count(css("[{name}*=Desk]")) > 0)
+}
+
+test "hiding names takes away the box and every name, and changes no figure" {
+  figures = css(".attendance, .left-out, .believers, .pile-counts, .habit-counts")
+  tab = open_class(nine_untidy_lines)
+  before = tab.texts(figures)
+  expect not tab.is_checked("Hide names") and shows_a_desk(tab) and before.size == 5
+
+  tab.click("Hide names")
+  always(() => not shows_a_desk(tab), () => tab.reload())
+  expect tab.is_checked("Hide names") and tab.count(css("textarea")) == 0
+  expect column(tab, 2) == ["Line 1", "Line 3", "Line 9"]
+  expect tab.texts(figures) == before and tab.texts(css(".left-out li")) == five_reasons
+
+  tab.click("Hide names")
+  expect tab.value(box) == nine_untidy_lines and column(tab, 2) == ["Desk A", "Line 3", "Desk C"]
+}
+
+test "hidden names don't show through the table's order, or on the way to a report and back" {
+  tab = open_class(seven_desks)
+  tab.click("Name")
+  expect column(tab, 1) == ["1", "7", "2", "3", "4", "5", "6"]
+  tab.click("Hide names")
+  expect column(tab, 1) == ["1", "2", "3", "4", "5", "6", "7"]
+  expect column(tab, 2)[..2] == ["Line 1 Name repeated", "Line 2"]
+  always(
+    () => not shows_a_desk(tab),
+    () => {
+      tab.click("Open the report on line 7")
+      tab.back()
+    },
+  )
+}
+
+test "nothing that's pressed at random breaks the class page" {
+  set_time_limit(120s)
+  open_class(nine_untidy_lines).run_random_steps(40)
 }

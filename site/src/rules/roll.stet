@@ -24,6 +24,11 @@ pub fn read_list(text: Str, edit shelf: Shelf) -> Roll {
   Roll { ..roll, pupils: mark_repeats(roll.pupils) }
 }
 
+// Calls everyone by their line, for the projector.
+pub fn Roll.without_names(self) -> Roll {
+  Roll { ..self, pupils: @pupils.map(pupil => Pupil { ..pupil, name: by_line(pupil.line) }) }
+}
+
 fn Roll.add(edit self, line: Int, written: Str, edit shelf: Shelf) {
   links = links_in(written)
   [link] = links else {
