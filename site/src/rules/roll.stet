@@ -16,16 +16,68 @@ pub data LeftOut { key line: Int, reason: Reason }
 pub data Roll { pupils: List<Pupil> = [], left_out: List<LeftOut> = [] }
 
 pub fn read_list(text: Str, edit shelf: Shelf) -> Roll {
+  spec lines = text.lines()
+
+  // No line is lost or taken twice.
+  claim every line: Int {
+    result.mentions(line)
+      == if 1 <= line <= lines.size and not lines[line - 1].is_blank() { 1 } else { 0 }
+  }
+
+  // Each pupil has their own line's report, and no report is counted twice.
+  claim every pupil in result.pupils { has_report(lines, pupil) }
+  claim result.pupils.all_distinct(pupil => pupil.report.code)
+
+  // Nobody is left out without a true reason.
+  claim every left in result.left_out { is_fair(lines, left, result.pupils) }
+
   var roll = Roll {}
   for index, written in text.lines() {
+    invariant every line: Int {
+      roll.mentions(line)
+        == if 1 <= line <= index and not lines[line - 1].is_blank() { 1 } else { 0 }
+    }
+
+    invariant every pupil in roll.pupils { pupil.line <= index and has_report(lines, pupil) }
+    invariant every left in roll.left_out { is_fair(lines, left, roll.pupils) }
+
     if not written.is_blank() { roll.add(index + 1, written, edit shelf) }
   }
 
   Roll { ..roll, pupils: mark_repeats(roll.pupils) }
 }
 
+spec fn Roll.mentions(self, line: Int) -> Int {
+  @pupils.count(pupil => pupil.line == line) + @left_out.count(left => left.line == line)
+}
+
+spec fn report_on(written: Str) -> Summary? {
+  if links_in(written).size == 1 { summarize(code_in(links_in(written)[0])) } else { none }
+}
+
+spec fn has_report(lines: [Str], pupil: Pupil) -> Bool {
+  1 <= pupil.line <= lines.size and report_on(lines[pupil.line - 1]) == pupil.report
+}
+
+spec fn is_fair(lines: [Str], left: LeftOut, pupils: [Pupil]) -> Bool {
+  if not (1 <= left.line <= lines.size) { return false }
+  written = lines[left.line - 1]
+  match left.reason {
+    :no_link => links_in(written).size == 0
+    :several_links => links_in(written).size > 1
+    :does_not_open => links_in(written).size == 1 and report_on(written) is none
+    :same_report(first) => first < left.line
+      and any pupil in pupils { pupil.line == first and report_on(written) == pupil.report }
+  }
+}
+
 // Calls everyone by their line, for the projector.
 pub fn Roll.without_names(self) -> Roll {
+  claim result.left_out == @left_out and result.pupils.size == @pupils.size
+  claim every index, pupil in @pupils {
+    result.pupils[index] == Pupil { ..pupil, name: "Line {pupil.line}" }
+  }
+
   Roll { ..self, pupils: @pupils.map(pupil => Pupil { ..pupil, name: by_line(pupil.line) }) }
 }
 

@@ -13,7 +13,7 @@ pub data Summary {
   habits: List<Habit>,
   // There's one for each of Episode.all, and none stands for "Can't tell".
   pulls: List<Pull?>,
-}
+} where pulls.size == Episode.all.size
 
 pub fn summarize(code: Str) -> Summary? {
   claim match link.replay(code) {
