@@ -124,6 +124,22 @@ test "each tab has its own list, which survives a reload and goes with the tab" 
   expect next.stored_keys(each(:local, :device, :unsent)).is_empty()
 }
 
+test "going back to an earlier copy of the page finds the latest list" {
+  tab = open_class(six_desks)
+  tab.visit("/?class=again")
+  paste_list(tab, "Ann {a}")
+  tab.back()
+  expect tab.address() == "/?class"
+  expect tab.value(box) == "Ann {a}" and attendance(tab) == "1 line counted, 0 not counted."
+}
+
+test "a browser is asked not to send names to its spelling checker or its translator" {
+  tab = open_class(six_desks)
+  expect tab.attribute(box, "spellcheck") == "false" and tab.attribute(box, "autocomplete") == "off"
+  expect tab.count(css("textarea[translate=no]")) == 1
+    and tab.count(css(".name[translate=no]")) == 6
+}
+
 test "the list is still counted when the browser won't save it" {
   tab = open_tab("/?class")
   tab.set_storage_full(true)
