@@ -67,7 +67,7 @@ test "each rating has a dot at its place on the scale, and equal ones can both b
   expect_every_dot_in_sight(tab, ".stingy", 7)
 }
 
-test "200 equal ratings can all be seen, on a projector and on a phone" {
+test "200 equal ratings can all be seen, on a projector, a tablet and a phone" {
   set_time_limit(120s)
   lines = List.filled_by(200, pupil => {
     "Pupil {pupil} {link_to(2 * pupil, [50, 5 * (pupil % 41) - 100, 0, 10, 20, 30])}"
@@ -79,7 +79,7 @@ test "200 equal ratings can all be seen, on a projector and on a phone" {
   expect dotted(tab, ".useless").all(rating => 48 <= rating <= 52)
   expect tab.bounding_box(css(".dot-chart")).height < 800.0
 
-  for width in [1280, 360] {
+  for width in [1280, 768, 360] {
     tab.resize(width, 800)
     expect_every_dot_in_sight(tab, ".useless", 200)
     expect_every_dot_in_sight(tab, ".stingy", 200)

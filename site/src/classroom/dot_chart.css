@@ -20,9 +20,9 @@ h3 { margin: 0; font-size: 1.3em; }
 .stop:has(.tick)::after { position: absolute; inset: 100% auto auto calc(50% - 1px); width: 2px; height: 8px; background: var(--muted-foreground); content: ""; }
 .stop:has(.true-effect)::before { position: absolute; inset: 0 auto 0 calc(50% - 1px); border-left: 2px dashed var(--truth); content: ""; }
 
-/* On a phone, dots that shared a heap's width would be too small to see. So there the scale runs up
-   the page, and a heap that's too long for its row goes on to the next line. */
-@media (max-width: 700px) {
+/* In a narrow window, dots that shared a heap's width would be too small to see. So there the scale
+   runs up the page, and a heap that's too long for its row goes on to the next line. */
+@media (max-width: 900px) {
   .crowded .scale { flex-direction: column-reverse; margin: 1em 0 1em 3.3em; border-bottom: 0; border-left: 2px solid var(--muted-foreground); }
   .crowded .stop { flex: none; min-height: 9px; padding: 0 3em 0 3px; }
   .crowded .heap { display: flex; flex-wrap: wrap; scale: none; }
