@@ -22,3 +22,6 @@ pub const nine_untidy_lines = [
   "Desk G /?report=4812_60_10_0_20_20_20",
   "Desk C\t{c.replace("http://bell.example", "https://school.example/maths")}",
 ].join("\n")
+
+pub const eight_lines =
+  [a, "", b, a, "absent", "{d} {e}", "{f.first_bytes(f.size - 1)}", c].join("\n")

@@ -116,7 +116,7 @@ fn code_in(link: Str) -> Text {
   url.find_param(query.cut('#').0, "report") else ""
 }
 
-fn by_line(line: Int) -> Text { "Line {line}" }
+pub fn by_line(line: Int) -> Text { "Line {line}" }
 
 fn mark_repeats(pupils: [Pupil]) -> List<Pupil> {
   pupils.map(pupil => {
