@@ -4,7 +4,7 @@ import widgets/dialog
 import widgets/tooltips
 import ./art/cast { Character, Portrait }
 import ./art/props { Bell }
-import ./classroom/classroom { Classroom }
+import ./classroom/classroom { Classroom, SharedClass }
 import ./playback
 import ./register
 import ./report/report { Report }
@@ -30,6 +30,7 @@ claim before sitting.start_over() { dialog.confirm returned true }
 
 view Page() {
   live shared_code = router.query("report")
+  live is_shared_class = router.query("roll") is not none
 
   <div class="page">
     <header class="masthead">
@@ -39,7 +40,7 @@ view Page() {
       </p>
       if register.is_open {
         <a class="button" href="./">"Back to the game"</a>
-      } else if @shared_code is none {
+      } else if @shared_code is none and not @is_shared_class {
         <Progress turn={sitting.session.turn()}/>
         <Tools/>
       }
@@ -49,6 +50,8 @@ view Page() {
         <Shared code={code}/>
       } else if register.is_open {
         <Classroom/>
+      } else if @is_shared_class {
+        <SharedClass code={router.fragment()}/>
       } else {
         <Game/>
       }

@@ -1,6 +1,7 @@
 .classroom { display: grid; grid-template-columns: minmax(0, 1fr); gap: clamp(2.5rem, 6vw, 4.5rem); padding-top: 1rem; }
 .lead { max-width: 50rem; }
 .hide-names { font-size: 1.15rem; }
+.exits { --gap: 1.25rem; }
 
 /* A line never wraps, so that the teacher can count down to one that was left out. */
 .box { width: 100%; }

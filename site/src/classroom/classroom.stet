@@ -1,13 +1,19 @@
-// The teacher's page: a list of a class's links, and what their reports add up to.
+// The teacher's page: a list of a class's links, and what their reports add up to. A class that
+// came by a link has the same findings, and no list.
 import ../register
-import ../rules/roll { Reason, Roll }
+import ../rules/class_link
+import ../rules/roll { Pupil, Reason, Roll }
+import ../screens/shared { Invitation }
 import ./believers { Believers }
 import ./counts { HabitCounts, PileCounts }
+import ./entrance { ForTeachers }
 import ./pupil_table { PupilTable }
 
-pub view Classroom() {
-  live reports = register.roll.pupils.map(pupil => pupil.report)
+// These are outside the views, so that going back from a report finds the rows in the same order.
+var own_sort = ""
+var shared_sort = ""
 
+pub view Classroom() {
   <div class="classroom">
     <section class="panel">
       <p class="eyebrow">"For teachers"</p>
@@ -32,13 +38,52 @@ pub view Classroom() {
       }
       <Attendance roll={register.roll}/>
     </section>
-    if not @reports.is_empty() {
-      <Believers reports={@reports}/>
-      <PileCounts reports={@reports}/>
-      <HabitCounts reports={@reports}/>
-      <PupilTable pupils={register.roll.pupils}/>
+    if not register.roll.pupils.is_empty() {
+      <Findings pupils={register.roll.pupils} has_names={true} sort={edit @own_sort}/>
     }
   </div>
+}
+
+// It leaves this tab's own list, switch and session alone.
+pub view SharedClass(code: Str) {
+  live found = class_link.open(code)
+
+  <div class="classroom">
+    if @found is some(roll) {
+      <section class="panel">
+        <h1 tabindex="-1" autofocus>"A shared class"</h1>
+        <p class="lead">
+          "This is a shared class, as it stood when its link was made. "
+          "It gives the game away, so play first."
+        </p>
+        <Exits/>
+        <Attendance roll={roll}/>
+      </section>
+      <Findings pupils={roll.pupils} has_names={false} sort={edit @shared_sort}/>
+    } else {
+      <section class="panel">
+        <h1>"That link doesn't hold a class."</h1>
+        <p class="lead">
+          "It may have been cut short or mistyped, or made by an earlier version of the page. "
+          "Ask for it again."
+        </p>
+        <Exits/>
+      </section>
+    }
+  </div>
+}
+
+view Exits() {
+  <div class="row exits"><Invitation/><ForTeachers/></div>
+}
+
+view Findings(pupils: List<Pupil>, has_names: Bool, edit sort: Text) {
+  live reports = pupils.map(pupil => pupil.report)
+
+  <Believers reports={@reports}/>
+  <PileCounts reports={@reports}/>
+  <HabitCounts reports={@reports}/>
+  <PupilTable pupils={pupils} has_names={has_names} sort={edit @sort}/>
 }
 
 // A browser's spelling checker may send what's typed away, and its autofill may keep it.

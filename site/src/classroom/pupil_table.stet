@@ -16,16 +16,13 @@ data Row {
 
 Row is Fields
 
-// This is outside the view, so that going back from a report finds the rows in the same order.
-var sort = ""
-
-pub view PupilTable(pupils: List<Pupil>) {
+pub view PupilTable(pupils: List<Pupil>, has_names: Bool, edit sort: Text) {
   live rows = pupils.map(row_for)
   live query = Query { sort: @sort, page_size: pupils.size }
   live table = data_table.table(
     @rows,
     row => row.code,
-    columns(),
+    columns().filter(column => has_names or column.field != "name"),
     @query,
     default_sort: "line",
     on.query: @sort = value.sort,

@@ -17,6 +17,11 @@ pub fn open_class(text: Str) -> BrowserTab {
 
 pub fn attendance(tab: BrowserTab) -> Text { tab.texts(css(".attendance")).join("") }
 
+// Everything that's counted, apart from the pupils' table.
+pub fn all_figures(tab: BrowserTab) -> List<Text> {
+  tab.texts(css(".attendance, .left-out, .believers, .pile-counts, .habit-counts"))
+}
+
 // Reads a column of the pupils' table. The first is 1.
 pub fn column(tab: BrowserTab, number: Int) -> List<Text> {
   tab.texts(css(".pupils tbody td:nth-child({number})"))

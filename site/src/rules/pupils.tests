@@ -8,6 +8,7 @@ pub const e = "http://bell.example/?report=29e8d309.58_-30_70_90_-85_100_-100"
 pub const f = "http://bell.example/?report=83666dc3.77_45_25_-10_20_-65_-20"
 pub const g = "http://bell.example/?report=2d03b64f.4812_60_10_0_20_20_20"
 
+pub const six_links = [a, b, c, d, e, f].join("\n")
 pub const six_desks = "Desk A {a}\nDesk B {b}\nDesk C {c}\nDesk D {d}\nDesk E {e}\nDesk F {f}"
 pub const seven_desks = "{six_desks}\nDesk A {g}"
 

@@ -26,6 +26,6 @@ pub view Shared(code: Str) {
   }
 }
 
-view Invitation() {
+pub view Invitation() {
   <a class="button primary" href="./">"Play it yourself"</a>
 }
