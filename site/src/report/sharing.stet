@@ -1,24 +1,10 @@
 // The end of the player's own report: a link to send, and another go.
-import browser
-import icons { Icon }
 import ../classroom/entrance { ForTeachers }
+import ../link_field { LinkField }
 import ../rules/link
 import ../rules/session { Session }
 
 pub view Sharing(session: Session, on.start_over) {
-  var page_address = "{window.location.origin}{window.location.pathname}"
-  var notice = ""
-  live address = "{@page_address}?report={link.code_for(session)}"
-
-  fn copy_link() {
-    is_copied = await Clipboard.write(@address)
-    @notice = if is_copied {
-      "Copied."
-    } else {
-      "This browser wouldn't copy it. Select it by hand."
-    }
-  }
-
   <section class="sharing">
     <h2>"Show a teacher, or a skeptic"</h2>
     <p class="lead">
@@ -26,12 +12,9 @@ pub view Sharing(session: Session, on.start_over) {
       "Six answers make a sketch and not a measurement, so try again and see whether it holds."
     </p>
     <p class="keep">"Closing this tab loses your report, unless you keep the link."</p>
-    <div class="row">
-      <input readonly aria-label="Link to this report" value={@address}/>
-      <button on.click={await copy_link()}><Icon name={icons.link}/>"Copy link"</button>
+    <LinkField label="Link to this report" ending="?report={link.code_for(session)}">
       <button class="primary" on.click={on.start_over()}>"Try six new rats"</button>
-    </div>
-    <p class="muted" role="status">{@notice}</p>
+    </LinkField>
     <ForTeachers/>
   </section>
 }
