@@ -10,3 +10,8 @@ textarea { display: block; width: 100%; height: 11.5rem; margin-bottom: 0.4rem; 
 .attendance { font: 700 1.45rem var(--font-heading); }
 .left-out { width: 100%; padding: 0; columns: 20rem; font-size: 1.15rem; list-style: none; }
 .left-out li { margin: 0 0 0.25rem; break-inside: avoid; }
+
+/* The gap below has room for the notice about copying. */
+.class-link { width: 100%; margin-bottom: -1.5rem; }
+.class-link p { margin: 0; }
+.class-link .muted { margin-bottom: 0.5rem; }

@@ -1,5 +1,6 @@
 // The teacher's page: a list of a class's links, and what their reports add up to. A class that
 // came by a link has the same findings, and no list.
+import ../link_field { LinkField }
 import ../register
 import ../rules/class_link
 import ../rules/roll { Pupil, Reason, Roll }
@@ -37,6 +38,7 @@ pub view Classroom() {
         <p class="muted">"Turn that off to see or change the list."</p>
       }
       <Attendance roll={register.roll}/>
+      if not register.roll.pupils.is_empty() { <ClassLink roll={register.roll}/> }
     </section>
     if not register.roll.pupils.is_empty() {
       <Findings pupils={register.roll.pupils} has_names={true} sort={edit @own_sort}/>
@@ -100,6 +102,19 @@ view Box(text: Str) {
       on.input={register.set_text(value)}
     ></textarea>
     <small class="muted">"The list stays in this tab, and goes when you close it."</small>
+  </div>
+}
+
+view ClassLink(roll: Roll) {
+  live code = class_link.code_for(roll)
+
+  <div class="class-link">
+    <p><b>"Link to this class"</b></p>
+    <p class="muted">
+      "It holds these figures, and no names. If you change the list, copy it again."
+    </p>
+    // The key takes "Copied." away once the clipboard's link is out of date.
+    <LinkField key={@code} label="Link to this class" ending="?roll#{@code}"/>
   </div>
 }
 
