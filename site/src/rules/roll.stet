@@ -31,6 +31,9 @@ pub fn read_list(text: Str, edit shelf: Shelf) -> Roll {
   // Nobody is left out without a true reason.
   claim every left in result.left_out { is_fair(lines, left, result.pupils) }
 
+  // A class's link relies on this.
+  claim result.is_consistent()
+
   var roll = Roll {}
   for index, written in text.lines() {
     invariant every line: Int {
@@ -47,7 +50,21 @@ pub fn read_list(text: Str, edit shelf: Shelf) -> Roll {
   Roll { ..roll, pupils: mark_repeats(roll.pupils) }
 }
 
-spec fn Roll.mentions(self, line: Int) -> Int {
+// What's true of every list's roll, and can be told without the list.
+pub spec fn Roll.is_consistent(self) -> Bool {
+  (every line: Int {
+    @mentions(line) <= if line >= 1 { 1 } else { 0 }
+  })
+    and (every pupil in @pupils { summarize(pupil.report.code) == pupil.report })
+    and @pupils.all_distinct(pupil => pupil.report.code)
+    and every left in @left_out {
+      if left.reason is :same_report(first) {
+        first < left.line and any pupil in @pupils { pupil.line == first }
+      }
+    }
+}
+
+pub spec fn Roll.mentions(self, line: Int) -> Int {
   @pupils.count(pupil => pupil.line == line) + @left_out.count(left => left.line == line)
 }
 
