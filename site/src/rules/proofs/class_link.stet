@@ -6,24 +6,13 @@ import ../session { Session }
 
 spec fn is_plain(text: [u8]) -> Bool { not text.has('/') and not text.has('~') }
 
-proof fn join_has_no_tilde(entries: [Text]) {
-  require every entry in entries { is_plain(entry) }
-
-  claim not entries.join("/").bytes.has('~')
-
-  if entries.size > 1 { join_has_no_tilde(entries[..entries.size - 1]) }
-}
-
 proof fn join_splits(entries: [Text]) {
   require entries.size > 0 and every entry in entries { is_plain(entry) }
 
   claim entries.join("/").bytes.parts('/').size == entries.size
   claim every index, entry in entries { entries.join("/").bytes.parts('/')[index] == entry }
 
-  if entries.size > 1 {
-    join_splits(entries[..entries.size - 1])
-    parts_join(entries[..entries.size - 1].join("/"), '/', entries[entries.size - 1])
-  }
+  if entries.size > 1 { join_splits(entries[..entries.size - 1]) }
 }
 
 proof fn report_code_is_plain(session: Session) { claim is_plain(link.code_for(session)) }
@@ -42,10 +31,6 @@ proof fn pupil_reads_back(pupil: Pupil, entry: Str) {
   require read_pupil(entry) returns _
 
   claim read_pupil(entry) is some(found) and is_same_but_for_name(found, pupil)
-
-  cut_join(signed_decimal(pupil.line), '=', pupil.report.code)
-  prove entry.cut('=').0.to_int() == pupil.line
-  prove entry.cut('=').1 is some(code) and code == pupil.report.code
 }
 
 proof fn left_out_reads_back(left: LeftOut) {
@@ -115,12 +100,7 @@ proof fn code_has_three_parts(roll: Roll) {
     and rest.cut('~').1 == checksum(roll)
 
   prove every pupil in roll.pupils { is_plain(write_pupil(pupil)) } by { pupil_is_plain(pupil) }
-  prove every left in roll.left_out { is_plain(write_left_out(left)) } by {
-    left_out_reads_back(left)
-  }
-
-  join_has_no_tilde(roll.pupils.map(write_pupil))
-  join_has_no_tilde(roll.left_out.map(write_left_out))
+  prove every left in roll.left_out { is_plain(write_left_out(left)) }
 }
 
 proof fn names_dont_affect_consistency(one: Roll, other: Roll) {
@@ -136,7 +116,5 @@ proof fn distinct_lines_come_once(lines: [Int]) {
     every i in 0..j {
       if lines[i] == lines[j] { lines.count_of(lines[i]) >= 2 }
     }
-  } by {
-    count_of_repeated(lines, i, j)
   }
 }
