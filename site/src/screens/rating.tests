@@ -1,5 +1,7 @@
+import json
 import test_tabs { BoundingBox, BrowserTab, becomes_true, css, open_blank_tab, wait }
 import ../player { open_game, rate, skip_rat }
+import ../rules/playing
 
 with test_tabs
 
@@ -61,4 +63,63 @@ test "on a small phone, a tap that's too late for the episodes leaves the questi
   expect tab.is_visible(question)
   tab.reload()
   expect tab.is_visible(question)
+}
+
+// Plays a rat's last episode, and stops at the moment that its question appears.
+fn open_question(turn: Int) -> BrowserTab {
+  var session = playing.play(4812, List.filled(turn, 20))
+  for _ in 0..39 { session.see_episode() }
+
+  tab = open_game()
+  tab.store(:tab, "session", json.encode(session))
+  tab.reload()
+  tab.click("Resume")
+  wait(949ms)
+  expect not tab.is_visible("Lock it in")
+  wait(1ms)
+  expect tab.is_visible("Lock it in")
+  tab
+}
+
+type Turn = Int where 0 <= it < 6
+type Tool = finger | mouse | keyboard
+type Millis = Int where 0 <= it < 1000
+
+// A key acts at once. A finger or a mouse acts when it's let go.
+fn press_button(tab: BrowserTab, tool: Tool, held: Duration) {
+  match tool {
+    :finger => {
+      tab.finger_down("Lock it in", 20.0, 20.0)
+      wait(held)
+      tab.finger_up()
+    }
+    :mouse => {
+      tab.point_at("Lock it in", 20.0, 20.0)
+      tab.pointer_down()
+      wait(held)
+      tab.pointer_up()
+    }
+    :keyboard => tab.press_in("Lock it in", "enter")
+  }
+}
+
+// This presses the button itself, since some window may put it under any of the controls.
+test "no press that begins in the question's first second gives a rating, and the next one does" (
+  turn: Turn,
+  early: Tool,
+  late_by: Millis,
+  held: Millis,
+  meant: Tool,
+) {
+  set_time_limit(120s)
+  tab = open_question(turn)
+  tab.type(css("#rating"), "40")
+  wait(Duration.from_ms(late_by))
+  press_button(tab, early, Duration.from_ms(held))
+  expect tab.is_visible("Lock it in")
+
+  wait(Duration.from_ms(1000 - late_by))
+  press_button(tab, meant, 50ms)
+  wait(3s)
+  expect tab.texts(css(".figures .you")) == ["You said +40"]
 }
