@@ -68,9 +68,10 @@ pub fn skip_rat(tab: BrowserTab) {
   wait(39s)
 }
 
-// Gives a rating, and waits for the answer.
+// Gives a rating once the button is ready, and waits for the answer.
 pub fn rate(tab: BrowserTab, rating: Int) {
   tab.type(css("#rating"), "{rating}")
+  wait(1s)
   tab.click("Lock it in")
   wait(3s)
 }

@@ -6,6 +6,19 @@ import ../words
 // This isn't a form, since an Enter that was meant for Step would then give an answer.
 pub view Rating(character: Character, on.rate: Effect) {
   var rating: Effect = 0
+  var is_ready = false
+  var was_touched_early = false
+
+  // The button may come up where Pause was, under a finger that's already on its way.
+  task wait_out_late_taps {
+    await sleep(1s)
+    @is_ready = true
+  }
+
+  // A tap only clicks when the finger lifts, which may be after the wait.
+  fn lock_in(is_by_pointer: Bool) {
+    if @is_ready and not (is_by_pointer and @was_touched_early) { on.rate(@rating) }
+  }
 
   <h1>"Does {character.title}'s bell work?"</h1>
   <label for="rating">"How much does ringing raise or lower the chance of a treat?"</label>
@@ -29,5 +42,14 @@ pub view Rating(character: Character, on.rate: Effect) {
       <span><b>"+100"</b>"turns never into always"</span>
     </p>
   </div>
-  <button class="primary large" on.click={on.rate(@rating)}>"Lock it in"</button>
+
+  // A button that was really disabled might not hear the finger land.
+  <button
+    class="primary large"
+    aria-disabled={not @is_ready}
+    on.pointerdown={@was_touched_early = not @is_ready}
+    on.click={lock_in(event.click_count > 0)}
+  >
+    "Lock it in"
+  </button>
 }

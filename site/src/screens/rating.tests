@@ -66,11 +66,10 @@ test "on a small phone, a tap that's too late for the episodes leaves the questi
 }
 
 // Plays a rat's last episode, and stops at the moment that its question appears.
-fn open_question(turn: Int) -> BrowserTab {
+fn play_to_question(tab: BrowserTab, turn: Int) {
   var session = playing.play(4812, List.filled(turn, 20))
   for _ in 0..39 { session.see_episode() }
 
-  tab = open_game()
   tab.store(:tab, "session", json.encode(session))
   tab.reload()
   tab.click("Resume")
@@ -78,12 +77,19 @@ fn open_question(turn: Int) -> BrowserTab {
   expect not tab.is_visible("Lock it in")
   wait(1ms)
   expect tab.is_visible("Lock it in")
-  tab
 }
 
-type Turn = Int where 0 <= it < 6
 type Tool = finger | mouse | keyboard
-type Millis = Int where 0 <= it < 1000
+
+// How late a press begins, and how long it's held. There's one for each rat.
+const early_presses = [
+  (0ms, 0ms),
+  (150ms, 80ms),
+  (500ms, 499ms),
+  (900ms, 200ms),
+  (999ms, 0ms),
+  (999ms, 900ms),
+]
 
 // A key acts at once. A finger or a mouse acts when it's let go.
 fn press_button(tab: BrowserTab, tool: Tool, held: Duration) {
@@ -103,23 +109,45 @@ fn press_button(tab: BrowserTab, tool: Tool, held: Duration) {
   }
 }
 
-// This presses the button itself, since some window may put it under any of the controls.
-test "no press that begins in the question's first second gives a rating, and the next one does" (
-  turn: Turn,
-  early: Tool,
-  late_by: Millis,
-  held: Millis,
-  meant: Tool,
-) {
-  set_time_limit(120s)
-  tab = open_question(turn)
-  tab.type(css("#rating"), "40")
-  wait(Duration.from_ms(late_by))
-  press_button(tab, early, Duration.from_ms(held))
-  expect tab.is_visible("Lock it in")
+test "the button looks unavailable for a second, and then takes even a slider that hasn't moved" {
+  tab = open_game()
+  play_to_question(tab, 0)
+  wait(999ms)
+  expect tab.is_disabled("Lock it in")
+  wait(501ms)
+  expect tab.is_enabled("Lock it in")
+  tab.click("Lock it in")
+  wait(3s)
+  expect tab.texts(css(".figures .you")) == ["You said 0"]
 
-  wait(Duration.from_ms(1000 - late_by))
-  press_button(tab, meant, 50ms)
+  tab.click("Next rat")
+  tab.click("Watch Mabel")
+  expect becomes_true(39s, () => tab.is_visible("Does Mabel's bell work?"))
+  tab.type(css("#rating"), "40")
+  expect tab.texts(css(".reading strong")) == ["+40"] and tab.is_disabled("Lock it in")
+  wait(1.5s)
+  tab.click("Lock it in")
+  wait(3s)
+  expect tab.texts(css(".figures .you")) == ["You said +40"]
+}
+
+// This presses the button itself, since some window may put it under any of the controls.
+test "no press that begins in the question's first second gives a rating, and the next one does" {
+  set_time_limit(120s)
+  (early, meant) = (each(Tool.finger, :mouse, :keyboard), each(Tool.finger, :mouse, :keyboard))
+  tab = open_game()
+  for turn, (late_by, held) in early_presses {
+    play_to_question(tab, turn)
+    tab.type(css("#rating"), "40")
+    wait(late_by)
+    press_button(tab, early, held)
+    expect tab.is_visible("Lock it in")
+
+    wait(1s - late_by)
+    press_button(tab, meant, 50ms)
+    expect not tab.is_visible("Lock it in")
+  }
+
   wait(3s)
   expect tab.texts(css(".figures .you")) == ["You said +40"]
 }
