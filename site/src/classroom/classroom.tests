@@ -1,6 +1,6 @@
 import test_tabs { BrowserTab, css, open_tab, wait }
 import ../player { link_to, open_game, open_game_after }
-import ../rules/pupils { a, b, nine_untidy_lines, seven_desks, six_desks }
+import ../rules/pupils { a, b, c, d, e, f, g, nine_untidy_lines, seven_desks, six_desks }
 import ./teacher { attendance, box, column, open_class, paste_list }
 
 with test_tabs
@@ -43,6 +43,48 @@ test "the lines that weren't counted are listed with their reasons" {
   paste_list(tab, nine_untidy_lines)
   expect attendance(tab) == "3 lines counted, 5 not counted."
   expect tab.texts(css(".left-out li")) == five_reasons
+}
+
+test "links that come with punctuation from mail or a spreadsheet count, under their whole names" {
+  lines = [
+    "Desk A:{a}",
+    "Desk B;{b};7b",
+    "Desk C\u{a0}{c}\u{a0}",
+    "Desk D <{d}>",
+    "\"Desk E, row 2\",\"{e}\"",
+    "Desk F (late) {f}.",
+    "Desk G ({g})!",
+  ]
+
+  tab = open_class(lines.join("\n"))
+  expect attendance(tab) == "7 lines counted, 0 not counted."
+  expect tab.texts(css(".median b")) == ["+25", "+40"]
+  expect column(tab, 2)
+    == ["Desk A", "Desk B", "Desk C", "Desk D", "Desk E, row 2", "Desk F (late)", "Desk G"]
+  for index, link in [a, b, c, d, e, f, g] {
+    expect tab.attribute("Open the report on line {index + 1}", "href")
+      == link.replace("http://bell.example", ".")
+  }
+}
+
+test "punctuation doesn't get a repeated, doubled or damaged link counted" {
+  lines = [
+    "<{a}>",
+    "Desk B: {a}.",
+    "Desk C {b};{c}",
+    "Desk D {f.first_bytes(f.size - 1)}.",
+    "Desk E {e}x",
+    "Desk F:/?report=2d03b64f.4812_60_10_0_20_20_20",
+  ]
+
+  tab = open_class(lines.join("\n"))
+  expect column(tab, 1) == ["1", "6"] and column(tab, 2) == ["Line 1", "Desk"]
+  expect tab.texts(css(".left-out li")) == [
+    "Line 2: the same report as line 1",
+    "Line 3: more than one link",
+    "Line 4: the link doesn't open",
+    "Line 5: the link doesn't open",
+  ]
 }
 
 test "the page follows each key, and gives nothing away until someone is counted" {
