@@ -92,3 +92,68 @@ test "any list is read as the rules say, whatever was read before it" (lists: [L
     }
   }
 }
+
+// These are the ways that mail, a spreadsheet or a person sets off a name and a link.
+table Gap             | text: Str {
+  space               | " "
+  tab                 | "\t"
+  comma               | ", "
+  semicolon           | ";"
+  colon               | ":"
+  no_break            | "\u{a0}"
+  narrow_no_break     | ":\u{202f}"
+  ideographic         | "\u{3000}"
+  zero_width          | "\u{200b}"
+  zero_width_no_break | "\u{feff}"
+}
+
+table Wrapper | before: Str | after: Str {
+  bare        | ""          | ""
+  quotes      | "\""        | "\""
+  angles      | "<"         | ">"
+  parentheses | "("         | ")"
+  all_three   | "(\"<"      | ">\")"
+}
+
+table Ending | text: Str {
+  nothing    | ""
+  full_stop  | "."
+  dots       | "...!"
+  remark     | ". Thanks!"
+  cell       | ";7b"
+  thin_space | "\u{2009}late"
+}
+
+table Written   | text: Str {
+  plain         | "Desk A"
+  with_comma    | "Lee, Ana; 7b"
+  with_brackets | "(new) Zoë <3 (late)"
+  with_quotes   | "Jo \"JJ\" K."
+  with_question | "Who? 李\u{a0}明!"
+}
+
+data Dress { name: Written, is_name_quoted: Bool, gap: Gap, wrapper: Wrapper, ending: Ending }
+
+fn Dress.around(self, link: Str) -> Text {
+  quote = if @is_name_quoted { "\"" } else { "" }
+  "{quote}{@name.text}{quote}{@gap.text}{@wrapper.before}{link}{@wrapper.after}{@ending.text}"
+}
+
+test "however a line is punctuated, it counts for its report, under its whole name" (
+  dress: Dress,
+  is_secure: Bool,
+) {
+  link = if is_secure { a.replace("http:", "https:") } else { a }
+  expect roll_of(dress.around(link)).pupils.map(pupil => (pupil.name, pupil.report.code))
+    == [("{dress.name.text}", "0e784e34.4812_80_50_50_90_40_10")]
+}
+
+test "however a line is punctuated, a code that isn't whole never counts" (dress: Dress) {
+  for size in "http://bell.example/?report=".size..a.size {
+    expect reasons_in(dress.around(a.first_bytes(size))) == [:does_not_open]
+  }
+
+  for extra in ["0", "x", ".5", "?", ":", "'", "]"] {
+    expect reasons_in(dress.around("{a}{extra}")) == [:does_not_open]
+  }
+}
