@@ -112,7 +112,7 @@ test "a link counts exactly when the part from its question mark on opens a repo
     "?from=mail;report={code}",
     "?from=mail#&report={code}",
     "?to=/?report={code}",
-    "?report={code}.",
+    "?report={code}.#top",
     "?report={code}+",
     "?report={code}%20",
     "?report={code.upper_ascii()}",

@@ -1,9 +1,9 @@
 // Reads a teacher's list, a pupil to a line, into those who count and the lines that don't.
+import unicode
 import url
 import ./summary { Shelf, Summary, summarize }
 
-const between_words = ascii_set(" \t,")
-const around_name = ascii_set(" \t,:")
+const after_link = ascii_set(`.!">)`)
 
 // A browser drops these from the end of an address.
 const control_characters = ascii_set_where(c => c < ' ')
@@ -119,13 +119,29 @@ fn Roll.add(edit self, line: Int, written: Str, edit shelf: Shelf) {
     return
   }
 
-  name = written.cut_text(link).0.trim_chars(around_name)
+  name = name_in(written.cut_text(link).0)
   @pupils.push(Pupil { line, name: if name.is_empty() { by_line(line) } else { name }, report })
 }
 
 fn links_in(written: Str) -> List<Str> {
-  written.split_in(between_words).filter(word => word.contains("report="))
+  unicode.split_where(written, is_separator).filter_map(link_in)
 }
+
+// Unicode doesn't count its two zero-width spaces as white space.
+fn is_separator(c: Char) -> Bool { c.is_space() or c is ',' | ';' | '\u{200b}' | '\u{feff}' }
+
+fn link_in(word: Str) -> Str? {
+  (before, some(_)) = word.cut_text("report=") else return none
+  start = ["http://", "https://"].filter_map(scheme => before.bytes.find_bytes(scheme)).min() else 0
+  word[start..].trim_end_chars(after_link)
+}
+
+fn name_in(before_link: Str) -> Str {
+  rest = unicode.split_prefix_where(before_link, is_around_name).1
+  unicode.split_suffix_where(rest, c => is_around_name(c) or c is '<' | '(').0
+}
+
+fn is_around_name(c: Char) -> Bool { is_separator(c) or c is ':' | '"' }
 
 // The code that this page would read from a link's query, or "" if there's none.
 fn code_in(link: Str) -> Text {

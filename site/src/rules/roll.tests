@@ -29,6 +29,18 @@ test "a name loses its separators and colons at the ends, and keeps those inside
   expect names_in("\r\n:, {a}\r\nZoë? {b}\r\n") == ["Line 2", "Zoë?"]
 }
 
+test "a name keeps the brackets at its left end, and the other punctuation at its right" {
+  expect names_in(`;"<(Ada)>.!":(<` + a) == ["<(Ada)>.!"]
+}
+
+test "a link starts at the first address before its report, or else with its word" {
+  query = a.replace("http://bell.example/", "")
+  expect names_in("Ada:https://one/http://two/{query}") == ["Ada"]
+  expect names_in("Ada:http://one/https://two/{query}") == ["Ada"]
+  expect names_in("Ada B:/{query}&back=http://two/") == ["Ada"]
+  expect names_in("https://ada.example Who?{a}") == ["https://ada.example Who?"]
+}
+
 test "the same link twice on a line is more than one link" {
   expect reasons_in("{a},{a}\n{a} report=") == [:several_links, :several_links]
 }
