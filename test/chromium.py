@@ -54,6 +54,13 @@ class Tab:
         self.call("Page.navigate", url=self.origin + address)
         self.wait_for(selector)
 
+    def click(self, selector):
+        self.run(f"document.querySelector({json.dumps(selector)}).click()")
+
+    def emulate(self, features):
+        self.call("Emulation.setEmulatedMedia",
+                  features=[{"name": name, "value": value} for name, value in features.items()])
+
     def resize(self, width, height):
         self.call("Emulation.setDeviceMetricsOverride", width=width, height=height,
                   deviceScaleFactor=1, mobile=False)
@@ -93,6 +100,12 @@ class Picture:
 
     def at(self, x, y):
         return tuple(self.rows[int(y)][3 * int(x):3 * int(x) + 3])
+
+    def blocks(self, size=8):
+        """The mean color of each small square, which a blurred edge hardly changes."""
+        return {(x, y): [sum(sum(row[3 * x + channel:3 * (x + size):3])
+                             for row in self.rows[y:y + size]) / size ** 2 for channel in range(3)]
+                for y in range(0, self.height, size) for x in range(0, self.width, size)}
 
 
 def differ(one, other):

@@ -1,6 +1,9 @@
 #!/usr/bin/env -S python3 -B
 """Checks what's painted while things move."""
-from chromium import open_tab
+import itertools
+import json
+
+from chromium import differ, open_tab
 
 # Chromium paints a paused or slowed animation in another way than one that's running. So each is
 # stretched as it starts, and runs on too slowly to see.
@@ -20,12 +23,97 @@ def each_animation(tab, statement):
 
 
 def go_to(tab, ms):
+    """Only go forward, since an animation that has ended is gone."""
     each_animation(tab, f"it.play(); it.currentTime = {ms * STRETCH}")
 
 
 def open_report(tab):
     tab.resize(1280, 1400)
     tab.visit("/?report=0e784e34.4812_80_50_50_90_40_10", ".episode")
+
+
+def open_pip(tab, episodes_seen):
+    """Opens the first rat part of the way through. `episodes_seen` is given its episodes."""
+    tab.resize(1280, 800)
+    tab.visit("/", ".bench")
+    tab.run("sessionStorage.clear()")
+    tab.visit("/", ".bench")
+    tab.click("button.primary")
+    tab.wait_for(".dealt")
+    tab.click("button.toggle")
+    session = json.loads(tab.run("sessionStorage.session"))
+    watching = session["stage"]["watching"]
+    watching[1] = episodes_seen(watching[0]["episodes"])
+    tab.run(f"sessionStorage.session = {json.dumps(json.dumps(session))}")
+    tab.visit("/", ".bench")
+
+
+def rate_pip(tab):
+    open_pip(tab, len)
+    tab.wait_for(".dial ~ button:not([aria-disabled=true])")
+    tab.run("window.setTimeout = () => 0")  # The cards then stay in their rows until they're asked.
+    tab.click(".dial ~ button")
+    tab.wait_for(".episode")
+
+
+def expect_painted_as_styled(tab, what, moments):
+    """Whatever moves is painted just where it would be if it were stopped there."""
+    assert tab.run("document.getAnimations().length") > 0, f"nothing moves as {what}"
+    for ms in moments:
+        go_to(tab, ms)
+        running = tab.picture().blocks()
+        each_animation(tab, "it.pause()")
+        wrong = [at for at, color in tab.picture().blocks().items() if differ(color, running[at])]
+        assert not wrong, f"as {what}, the picture at {ms} ms is wrong near {wrong[0]}"
+
+
+def expect_cards_turn_in_place(tab, what):
+    frames = []
+    for ms in range(50, 1000, 150):
+        go_to(tab, ms)
+        frames.append(tab.boxes(".episode"))
+
+    places = frames[-1]
+    for one, other in itertools.combinations(places, 2):
+        assert any(one[side + 2] < other[side] or other[side + 2] < one[side] for side in (0, 1))
+
+    for cards in frames:
+        for card, place in zip(cards, places):
+            is_inside = all(place[side] - 1 < card[side] <= card[side + 2] < place[side + 2] + 1
+                            for side in (0, 1))
+            assert is_inside or card[0] == card[2], f"as {what}, a card is out of its place"
+
+    widths = [sum(right - left for left, _, right, _ in cards) for cards in frames]
+    assert widths == sorted(set(widths)), f"the cards don't turn over as {what}"
+
+
+def everything_moves_in_its_own_place(tab):
+    open_pip(tab, lambda episodes: episodes.index("bell_treat", 1))
+    tab.click("button.toggle + button")
+    tab.wait_for(".ringing .treat")
+    expect_painted_as_styled(tab, "a bell rings and a treat drops", (50, 150, 400))
+
+    for show, what in ((open_report, "a report opens"), (rate_pip, "a rat is rated")):
+        show(tab)
+        expect_painted_as_styled(tab, what, (50, 200, 400, 600, 800))
+        show(tab)
+        expect_cards_turn_in_place(tab, what)
+
+    in_rows = tab.boxes(".episode")
+    tab.click(".segmented > :last-child")
+    tab.wait_for(".sorted")
+    expect_painted_as_styled(tab, "the cards are sorted", (200, 700, 1100))
+    sliding = tab.boxes(".episode")
+    go_to(tab, 2000)
+    assert in_rows != sliding != tab.boxes(".episode"), "the cards don't slide into their piles"
+
+
+def nothing_moves_with_reduced_motion(tab):
+    tab.emulate({"prefers-reduced-motion": "reduce"})
+    rate_pip(tab)
+    tab.click(".segmented > :last-child")
+    tab.wait_for(".sorted")
+    assert tab.run("document.querySelector('.sorting').getAnimations({ subtree: true })") == []
 
 
 def no_card_covers_a_label(tab):
@@ -48,4 +136,6 @@ def no_card_covers_a_label(tab):
 with open_tab() as tab:
     tab.call("Page.enable")
     tab.call("Page.addScriptToEvaluateOnNewDocument", source=STRETCH_ANIMATIONS)
+    everything_moves_in_its_own_place(tab)
     no_card_covers_a_label(tab)
+    nothing_moves_with_reduced_motion(tab)
