@@ -23,6 +23,7 @@ class Tab:
         self.unread, self.last_id, self.session = b"", 0, {}
         target = self.call("Target.createTarget", url="about:blank")
         self.session = self.call("Target.attachToTarget", flatten=True, **target)
+        self.wait_for("body")
 
     def call(self, method, **params):
         self.last_id += 1
@@ -50,9 +51,9 @@ class Tab:
             time.sleep(0.02)
 
     def visit(self, address, selector):
-        self.call("Page.navigate", url="about:blank")
+        self.run("document.body.className = 'leaving'")
         self.call("Page.navigate", url=self.origin + address)
-        self.wait_for(selector)
+        self.wait_for(f"body:not(.leaving) {selector}")
 
     def click(self, selector):
         self.run(f"document.querySelector({json.dumps(selector)}).click()")
@@ -118,6 +119,10 @@ class QuietFiles(http.server.SimpleHTTPRequestHandler):
         pass
 
 
+def give_up(*_):
+    raise TimeoutError("the script took over five minutes")
+
+
 @contextlib.contextmanager
 def open_tab():
     names = [os.environ.get("CHROME"), os.environ.get("CHROME_PATH"), "chromium", "google-chrome"]
@@ -127,7 +132,7 @@ def open_tab():
             reason.write("Chromium isn't installed")
         sys.exit(0)
 
-    signal.signal(signal.SIGALRM, lambda *_: sys.exit("the script took over five minutes"))
+    signal.signal(signal.SIGALRM, give_up)
     signal.alarm(300)
     files = functools.partial(QuietFiles, directory=os.environ["SITE"])
     server = http.server.ThreadingHTTPServer(("127.0.0.1", 0), files)

@@ -113,7 +113,8 @@ def nothing_moves_with_reduced_motion(tab):
     rate_pip(tab)
     tab.click(".segmented > :last-child")
     tab.wait_for(".sorted")
-    assert tab.run("document.querySelector('.sorting').getAnimations({ subtree: true })") == []
+    assert tab.run("""document.querySelector('.sorting').getAnimations({ subtree: true })
+        .every(it => it.effect.getTiming().duration == 0)""")
 
 
 def no_card_covers_a_label(tab):

@@ -15,10 +15,13 @@
 .difference text { fill: var(--sheet); font-weight: 700; text-anchor: middle; }
 
 @media (prefers-reduced-motion: no-preference) {
-  .episode {
+  .episode { transition: translate 750ms cubic-bezier(0.55, 0, 0.2, 1); }
+
+  /* This needs an element of its own. While Chromium animates an SVG element's transform, it paints
+     that element without its translate. */
+  .turning {
     transform-box: fill-box;
     transform-origin: center;
-    transition: translate 750ms cubic-bezier(0.55, 0, 0.2, 1);
     animation: turn-over 260ms backwards;
   }
 

@@ -35,9 +35,8 @@ pub view Sorting(rat: Rat, is_sorted: Bool) {
         class="episode {episode.name}"
         style.translate="{x}px {y}px"
         style.transition-delay="{index * 16}ms"
-        style.animation-delay="{index * 16}ms"
       >
-        <Card episode={episode}/>
+        <g class="turning" style.animation-delay="{index * 16}ms"><Card episode={episode}/></g>
       </g>
     }
   </svg>
