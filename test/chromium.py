@@ -4,6 +4,7 @@ import base64
 import contextlib
 import functools
 import http.server
+import itertools
 import json
 import os
 import shutil
@@ -17,29 +18,43 @@ import time
 import zlib
 
 
-class Tab:
-    def __init__(self, commands, replies, origin):
-        self.commands, self.replies, self.origin = commands, replies, origin
-        self.unread, self.last_id, self.session = b"", 0, {}
-        target = self.call("Target.createTarget", url="about:blank")
-        self.session = self.call("Target.attachToTarget", flatten=True, **target)
-        self.wait_for("body")
+class Browser:
+    def __init__(self, commands, replies):
+        self.commands, self.replies = commands, replies
+        self.unread, self.last_id, self.loaded = b"", 0, set()
 
-    def call(self, method, **params):
+    def receive(self):
+        while b"\0" not in self.unread:
+            more = self.replies.read1()
+            assert more, "Chromium has stopped"
+            self.unread += more
+        text, self.unread = self.unread.split(b"\0", 1)
+        message = json.loads(text)
+        if message.get("method") == "Page.lifecycleEvent" and message["params"]["name"] == "load":
+            self.loaded.add(message["params"]["loaderId"])
+        return message
+
+    def call(self, method, params, **session):
         self.last_id += 1
-        command = {"id": self.last_id, "method": method, "params": params, **self.session}
+        command = {"id": self.last_id, "method": method, "params": params, **session}
         self.commands.write(json.dumps(command).encode() + b"\0")
         self.commands.flush()
-        while True:
-            while b"\0" not in self.unread:
-                more = self.replies.read1()
-                assert more, "Chromium has stopped"
-                self.unread += more
-            message, self.unread = self.unread.split(b"\0", 1)
-            reply = json.loads(message)
-            if reply.get("id") == self.last_id:
-                assert "result" in reply, reply
-                return reply["result"]
+        while (reply := self.receive()).get("id") != self.last_id:
+            pass
+        assert "result" in reply, reply
+        return reply["result"]
+
+
+class Tab:
+    def __init__(self, browser, origin):
+        self.browser, self.origin = browser, origin
+        self.target = browser.call("Target.createTarget", {"url": "about:blank"})
+        self.session = browser.call("Target.attachToTarget", {"flatten": True, **self.target})
+        self.call("Page.enable")
+        self.call("Page.setLifecycleEventsEnabled", enabled=True)
+
+    def call(self, method, **params):
+        return self.browser.call(method, params, **self.session)
 
     def run(self, script):
         reply = self.call("Runtime.evaluate", expression=script, returnByValue=True, awaitPromise=True)
@@ -51,15 +66,16 @@ class Tab:
             time.sleep(0.02)
 
     def visit(self, address, selector):
-        self.run("document.body.className = 'leaving'")
-        self.call("Page.navigate", url=self.origin + address)
-        self.wait_for(f"body:not(.leaving) {selector}")
+        loader = self.call("Page.navigate", url=self.origin + address)["loaderId"]
+        while loader not in self.browser.loaded:
+            self.browser.receive()
+        self.wait_for(selector)
 
     def click(self, selector):
         self.run(f"document.querySelector({json.dumps(selector)}).click()")
 
-    def emulate(self, features):
-        self.call("Emulation.setEmulatedMedia",
+    def emulate(self, features, media=""):
+        self.call("Emulation.setEmulatedMedia", media=media,
                   features=[{"name": name, "value": value} for name, value in features.items()])
 
     def resize(self, width, height):
@@ -74,6 +90,31 @@ class Tab:
     def picture(self):
         return Picture(base64.b64decode(
             self.call("Page.captureScreenshot", optimizeForSpeed=True)["data"]))
+
+    def printout(self):
+        """Prints on one sheet of the window's size, with background graphics off, and gives a
+        picture of that PDF from Chromium's viewer."""
+        width, height = self.run("[innerWidth, innerHeight]")
+
+        # This is painted last, so it shows where the sheet is, and that the viewer has finished.
+        self.run("""document.body.appendChild(document.createElement('div')).style.cssText =
+            'position: absolute; inset: 0 auto auto 0; border: 4px solid #00f; z-index: 9'""")
+        pdf = self.call("Page.printToPDF", printBackground=False, paperWidth=width / 96,
+                        paperHeight=height / 96, marginTop=0, marginBottom=0, marginLeft=0,
+                        marginRight=0)["data"]
+        self.run("document.body.lastChild.remove()")
+
+        viewer = Tab(self.browser, "file://")
+        viewer.resize(width + 40, height + 40)
+        with tempfile.NamedTemporaryFile(suffix=".pdf") as file:
+            file.write(base64.b64decode(pdf))
+            file.flush()
+            viewer.visit(f"{file.name}#toolbar=0&zoom=100", "body")
+            while not (sheet := viewer.picture()).crop_to((0, 0, 255)):
+                time.sleep(0.1)
+
+        self.browser.call("Target.closeTarget", viewer.target)
+        return sheet
 
 
 class Picture:
@@ -101,6 +142,15 @@ class Picture:
 
     def at(self, x, y):
         return tuple(self.rows[int(y)][3 * int(x):3 * int(x) + 3])
+
+    def crop_to(self, color):
+        """Moves the origin to the first patch of this color, if one is near the top left corner."""
+        for y, x in itertools.product(range(40), range(40)):
+            if self.at(x, y) == self.at(x + 4, y + 4) == color:
+                self.rows = [row[3 * x:] for row in self.rows[y:]]
+                self.width, self.height = self.width - x, self.height - y
+                return True
+        return False
 
     def blocks(self, size=8):
         """The mean color of each small square, which a blurred edge hardly changes."""
@@ -145,11 +195,12 @@ def open_tab():
             flags.append("--no-sandbox")  # Chromium has none for root.
 
         # It takes commands on descriptor 3, and replies on 4.
-        browser = subprocess.Popen(["sh", "-c", 'exec "$@" 3<&0 4>&1 >&2', "sh", program, *flags],
+        process = subprocess.Popen(["sh", "-c", 'exec "$@" 3<&0 4>&1 >&2', "sh", program, *flags],
                                    stdin=subprocess.PIPE, stdout=subprocess.PIPE,
                                    stderr=subprocess.DEVNULL)
         try:
-            yield Tab(browser.stdin, browser.stdout, f"http://127.0.0.1:{server.server_port}")
+            yield Tab(Browser(process.stdin, process.stdout),
+                      f"http://127.0.0.1:{server.server_port}")
         finally:
-            browser.terminate()
-            browser.wait()
+            process.terminate()
+            process.wait()

@@ -135,7 +135,6 @@ def no_card_covers_a_label(tab):
 
 
 with open_tab() as tab:
-    tab.call("Page.enable")
     tab.call("Page.addScriptToEvaluateOnNewDocument", source=STRETCH_ANIMATIONS)
     everything_moves_in_its_own_place(tab)
     no_card_covers_a_label(tab)
