@@ -159,9 +159,9 @@ class Picture:
                 for y in range(0, self.height, size) for x in range(0, self.width, size)}
 
 
-def differ(one, other):
+def differ(one, other, by=40):
     """Whether two colors are plainly not the same."""
-    return max(abs(a - b) for a, b in zip(one, other)) > 40
+    return max(abs(a - b) for a, b in zip(one, other)) > by
 
 
 class QuietFiles(http.server.SimpleHTTPRequestHandler):

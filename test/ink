@@ -1,12 +1,7 @@
 #!/usr/bin/env -S python3 -B
 """Checks what's painted on paper and with forced colors, where a browser drops backgrounds."""
-import json
-
 from chromium import differ, open_tab
-
-CODES = ["0e784e34.4812_80_50_50_90_40_10", "dee5df3a.206_50_10_15_0_20_20",
-         "d7a6ec18.31_40_0_10_-10_-50_-20", "9d285ced.719600_10_25_-20_15_-30_5",
-         "29e8d309.58_-30_70_90_-85_100_-100", "83666dc3.77_45_25_-10_20_-65_-20"]
+from screens import open_own_class, open_pip, open_report, open_shared_class
 
 FORCED = {"forced-colors": "active"}
 DARK = {"prefers-color-scheme": "dark"}
@@ -17,6 +12,27 @@ MEDIA = {
     "in a dark contrast theme": ("", FORCED | DARK),
 }
 
+# Finds each shape that has a background and no words, so that its paint is all there is to it.
+FIND_MARKS = """window.marks = [...document.querySelectorAll('main *')]
+    .flatMap(it => [[it, null], [it, '::before'], [it, '::after']])
+    .filter(([it, part]) => {
+        const style = getComputedStyle(it, part)
+        const is_wordless = part ? style.content == '""' && style.position == 'absolute'
+            : !it.textContent.trim() && !it.matches('textarea, [readonly]')
+        return is_wordless && it.getBoundingClientRect().width > 0
+            && (style.backgroundColor != 'rgba(0, 0, 0, 0)' || style.backgroundImage != 'none')
+    }); marks.length"""
+
+MEASURE_MARKS = """marks.map(([it, part]) => {
+    let { x, y, width, height } = it.getBoundingClientRect()
+    if (part) {
+        const style = getComputedStyle(it, part)
+        x += parseFloat(style.left), y += parseFloat(style.top)
+        width = parseFloat(style.width), height = parseFloat(style.height)
+    }
+    return [(it.className || it.id || it.localName) + (part ?? ''), x, y, width, height]
+})"""
+
 
 def pictures(tab):
     """Gives a picture of the page in each medium, and meanwhile lays it out for that medium."""
@@ -25,21 +41,6 @@ def pictures(tab):
         picture = tab.printout() if media else tab.picture()
         yield where, picture
     tab.emulate({})
-
-
-def open_own_class(tab):
-    tab.resize(1280, 2400)
-    tab.visit("/?class", "textarea")
-    tab.run(f"""document.querySelector('textarea').select()
-        document.execCommand('insertText', false, {json.dumps(CODES)}
-            .map(code => '/?report=' + code).join('\\n'))""")
-    tab.wait_for(".dot")
-
-
-def open_shared_class(tab):
-    open_own_class(tab)
-    link = tab.run("document.querySelector('.class-link input').value")
-    tab.visit(link.removeprefix(tab.origin), ".dot")
 
 
 def middle(box):
@@ -70,7 +71,48 @@ def a_class_has_its_dots_and_bars(tab):
         assert differ(alone, among) and differ(among, rest) and differ(alone, rest), where
 
 
+def every_mark_shows(tab):
+    """Whatever is drawn by a background alone leaves some ink along most of its length."""
+    tab.run("document.activeElement.blur()")
+    tab.run(FIND_MARKS)
+    missing = set()
+    for where, picture in pictures(tab):
+        blank = picture.at(2, 20)
+        for name, x, y, width, height in tab.run(MEASURE_MARKS):
+            # A tick's top is left out, since it lies on its scale.
+            rows = range(int(y + height / 2), int(y + height) + 2)
+            inked = sum(any(differ(blank, picture.at(column, row), by=20) for row in rows)
+                        for column in range(round(x), round(x + width)))
+            if inked < width / 2:
+                missing.add(f"{name} {where}")
+    return missing
+
+
+def a_pale_word_keeps_its_background(tab):
+    tab.emulate({}, "print")
+    badge = tab.boxes(".fits .standing")[0]
+    assert differ(tab.printout().at(badge[0] + 5, middle(badge)[1]), (255, 255, 255))
+    tab.emulate({})
+
+
+def open_question(tab):
+    open_pip(tab, len)
+
+
+def open_whole_report(tab):
+    open_report(tab, height=3600)
+
+
 with open_tab() as tab:
+    lost = set()
+    for show in (open_question, open_whole_report, open_own_class, open_shared_class):
+        show(tab)
+        lost |= every_mark_shows(tab)
+    assert not lost, f"these don't show: {'; '.join(sorted(lost))}"
+
     for show in (open_own_class, open_shared_class):
         show(tab)
         a_class_has_its_dots_and_bars(tab)
+
+    open_whole_report(tab)
+    a_pale_word_keeps_its_background(tab)

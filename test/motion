@@ -1,9 +1,9 @@
 #!/usr/bin/env -S python3 -B
 """Checks what's painted while things move."""
 import itertools
-import json
 
 from chromium import differ, open_tab
+from screens import open_pip, open_report
 
 # Chromium paints a paused or slowed animation in another way than one that's running. So each is
 # stretched as it starts, and runs on too slowly to see.
@@ -25,27 +25,6 @@ def each_animation(tab, statement):
 def go_to(tab, ms):
     """Only go forward, since an animation that has ended is gone."""
     each_animation(tab, f"it.play(); it.currentTime = {ms * STRETCH}")
-
-
-def open_report(tab):
-    tab.resize(1280, 1400)
-    tab.visit("/?report=0e784e34.4812_80_50_50_90_40_10", ".episode")
-
-
-def open_pip(tab, episodes_seen):
-    """Opens the first rat part of the way through. `episodes_seen` is given its episodes."""
-    tab.resize(1280, 800)
-    tab.visit("/", ".bench")
-    tab.run("sessionStorage.clear()")
-    tab.visit("/", ".bench")
-    tab.click("button.primary")
-    tab.wait_for(".dealt")
-    tab.click("button.toggle")
-    session = json.loads(tab.run("sessionStorage.session"))
-    watching = session["stage"]["watching"]
-    watching[1] = episodes_seen(watching[0]["episodes"])
-    tab.run(f"sessionStorage.session = {json.dumps(json.dumps(session))}")
-    tab.visit("/", ".bench")
 
 
 def rate_pip(tab):
