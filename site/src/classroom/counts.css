@@ -10,6 +10,13 @@ li { display: grid; grid-column: 1 / -1; grid-template-columns: subgrid; align-i
 .solid { background: var(--you); }
 .pale { background: color-mix(in srgb, var(--you) 40%, transparent); }
 
+/* The bars are backgrounds, which a printer and a contrast theme would leave out. */
+.bar { print-color-adjust: exact; }
+
+@media screen and (forced-colors: active) {
+  .bar { --you: CanvasText; forced-color-adjust: none; outline: 1px solid CanvasText; background: none; }
+}
+
 .piles { display: grid; grid-template-columns: repeat(auto-fit, minmax(min(100%, 24rem), 1fr)); gap: 0.75rem; }
 .piles header { display: flex; align-items: center; gap: 0.75rem; margin-bottom: 0.6rem; }
 .piles svg { width: 2.2rem; }

@@ -20,6 +20,15 @@ h3 { margin: 0; font-size: 1.3em; }
 .stop:has(.tick)::after { position: absolute; inset: 100% auto auto calc(50% - 1px); width: 2px; height: 8px; background: var(--muted-foreground); content: ""; }
 .stop:has(.true-effect)::before { position: absolute; inset: 0 auto 0 calc(50% - 1px); border-left: 2px dashed var(--truth); content: ""; }
 
+/* The dots and ticks are backgrounds, which a printer and a contrast theme would leave out. Dots
+   also mean nothing on another sheet than their labels. */
+.scale { print-color-adjust: exact; }
+.dot-chart, .useless, .stingy { break-inside: avoid; }
+
+@media screen and (forced-colors: active) {
+  .dot, .stop:has(.tick)::after { background: CanvasText; }
+}
+
 /* In a narrow window, dots that shared a heap's width would be too small to see. So there the scale
    runs up the page, and a heap that's too long for its row goes on to the next line. */
 @media (max-width: 900px) {

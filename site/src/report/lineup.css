@@ -7,7 +7,7 @@ header { display: flex; align-items: center; justify-content: space-between; gap
 h3 { margin: 0; font-size: 1.3rem; }
 
 .standing { padding: 0.1rem 0.65rem; border-radius: 1rem; background: var(--secondary); font-size: 0.82rem; font-weight: 600; }
-.fits .standing { background: var(--you); color: var(--sheet); }
+.fits .standing { background: var(--you); color: var(--sheet); print-color-adjust: exact; }
 
 .question { flex: 1; margin: 0; font: italic 1.02rem/1.3 var(--font-heading); }
 .missed { margin: 0; color: var(--muted-foreground); font-size: 0.88rem; }
