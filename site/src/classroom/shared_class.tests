@@ -134,3 +134,17 @@ test "an address that also has a report or a class opens what it always did" {
     == ["You judge like a Forecaster."]
   expect open_tab("/?roll&class#{code}").texts(css("h1")) == ["See the whole class"]
 }
+
+test "a class's link whose # has been escaped is refused, and the game waits where it was" {
+  tab = open_game()
+  tab.click("Watch Pip")
+  wait(9300ms)
+  tab.visit("/?roll#1=0e784e34.4812_80_50_50_90_40_10~~3a74ee73")
+  expect attendance(tab) == "1 line counted, 0 not counted."
+
+  tab.visit("/?roll%231{each("=", "%3D")}0e784e34.4812_80_50_50_90_40_10~~3a74ee73")
+  wait(1m)
+  expect is_refused(tab) and not has_figures(tab) and not tab.is_visible("Start over")
+  tab.click("Play it yourself")
+  expect tab.is_visible("Rat 1 of 6") and tab.is_visible("10 of 40 episodes seen")
+}
