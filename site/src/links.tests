@@ -1,0 +1,64 @@
+// What the page does with its own links, once a mail program or a chat has rewritten them.
+import test_tabs { css, open_tab }
+import ./classroom/teacher { all_figures }
+
+with test_tabs
+
+const report_code = "0e784e34.4812_80_50_50_90_40_10"
+
+table Link | query: Str                       | heading: Str                   | refusal: Str {
+  report   | "report={report_code}"           | "You judge like a Forecaster." | "That link doesn't hold a report."
+  class    | "roll#1={report_code}~~3a74ee73" | "A shared class"               | "That link doesn't hold a class."
+}
+
+type Escapes = Int where 0 <= it <= 2
+
+// This is how many times each kind of character is escaped.
+data Rewriting { hash: Escapes, equals: Escapes, others: Escapes, is_lower_case: Bool }
+
+fn Rewriting.apply(self, query: Str) -> Text {
+  var rewritten = ""
+  for byte in query.bytes {
+    times = match byte {
+      '#' => @hash
+      '=' => @equals
+      '.' | '_' | '~' => @others
+      else => 0
+    }
+
+    code = if @is_lower_case { Int(byte).hex(2) } else { Int(byte).hex(2).upper_ascii() }
+    rewritten += if times == 0 { "{Char(byte)}" } else { "%{"25".repeat(times - 1)}{code}" }
+  }
+
+  rewritten
+}
+
+fn heading_at(address: Str) -> Text { open_tab(address).texts(css("h1")).join(" ") }
+
+test "however a link is escaped or tagged, it opens what it held, or says that it doesn't" (
+  link: Link,
+  rewriting: Rewriting,
+  is_tagged: Bool,
+) {
+  set_time_limit(120s)
+  query = rewriting.apply(link.query)
+  tab = open_tab(if is_tagged { "/?from=mail&{query}" } else { "/?{query}" })
+  if tab.is_visible(link.refusal) {
+    expect query != link.query and all_figures(tab).is_empty() and tab.count(css(".report")) == 0
+  } else {
+    expect tab.texts(css("h1")) == [link.heading]
+  }
+}
+
+test "a whole link, or the class page, still opens beside a mangled link" {
+  mangled = each("roll%231={report_code}~~3a74ee73", "report%3D{report_code}")
+  expect heading_at("/?{mangled}&class") == "See the whole class"
+  for link in Link.all {
+    expect heading_at("/?{mangled}&{link.query}") == link.heading
+  }
+}
+
+test "an address that only looks a little like a link opens the game" {
+  address = each("/?rollout=1", "/?reporter", "/?from=roll%231", "/?enroll%231", "/#?roll%231")
+  expect heading_at(address) == "Cause, or coincidence?"
+}
