@@ -9,11 +9,12 @@ import ./playback
 import ./register
 import ./report/report { Report }
 import ./report/sharing { Sharing }
+import ./rules/address { has_mangled }
 import ./rules/beats { Beat }
 import ./rules/link
 import ./rules/session { Session }
 import ./screens/review { Review }
-import ./screens/shared { Shared }
+import ./screens/shared { NoReport, Shared }
 import ./screens/watch { Watch }
 import ./sitting
 import ./sound { BrowserSpeaker, Speaker }
@@ -30,7 +31,8 @@ claim before sitting.start_over() { dialog.confirm returned true }
 
 view Page() {
   live shared_code = router.query("report")
-  live is_shared_class = router.query("roll") is not none
+  live is_shared_class = router.query("roll") is not none or has_mangled(router.url, "roll")
+  live is_mangled_report = has_mangled(router.url, "report")
 
   <div class="page">
     <header class="masthead">
@@ -40,7 +42,7 @@ view Page() {
       </p>
       if register.is_open {
         <a class="button" href="./">"Back to the game"</a>
-      } else if @shared_code is none and not @is_shared_class {
+      } else if @shared_code is none and not @is_shared_class and not @is_mangled_report {
         <Progress turn={sitting.session.turn()}/>
         <Tools/>
       }
@@ -52,6 +54,8 @@ view Page() {
         <Classroom/>
       } else if @is_shared_class {
         <SharedClass code={router.fragment()}/>
+      } else if @is_mangled_report {
+        <NoReport/>
       } else {
         <Game/>
       }

@@ -62,3 +62,8 @@ test "an address that only looks a little like a link opens the game" {
   address = each("/?rollout=1", "/?reporter", "/?from=roll%231", "/?enroll%231", "/#?roll%231")
   expect heading_at(address) == "Cause, or coincidence?"
 }
+
+test "a report's link whose = has been escaped is refused" {
+  tab = open_tab("/?report%3D{report_code}")
+  expect tab.texts(css("h1")) == [Link.report.refusal] and not tab.is_visible("Start over")
+}

@@ -15,15 +15,19 @@ pub view Shared(code: Str) {
     </aside>
     <Report session={session}/>
   } else {
-    <section class="panel">
-      <h1>"That link doesn't hold a report."</h1>
-      <p class="lead">
-        "It may have been cut short, or made by an earlier version of the page. "
-        "Ask for it again, or meet the rats yourself."
-      </p>
-      <Invitation/>
-    </section>
+    <NoReport/>
   }
+}
+
+pub view NoReport() {
+  <section class="panel">
+    <h1>"That link doesn't hold a report."</h1>
+    <p class="lead">
+      "It may have been cut short, or made by an earlier version of the page. "
+      "Ask for it again, or meet the rats yourself."
+    </p>
+    <Invitation/>
+  </section>
 }
 
 pub view Invitation() {
