@@ -23,3 +23,8 @@ expect faith(15, 10) == "You trusted a useless bell more than one that worked."
 expect faith(15, 15) == "A useless bell earned some of your faith."
 expect faith(10, -50) == "The generous bell didn't fool you."
 expect faith(-15, 40) == "You blamed a bell that did nothing at all."
+expect faith(11, 10) == "You trusted a useless bell more than one that worked."
+expect faith(11, 11) == "A useless bell earned some of your faith."
+expect faith(-10, -50) == "The generous bell didn't fool you."
+expect faith(0, 0) == "The generous bell didn't fool you."
+expect faith(-11, -50) == "You blamed a bell that did nothing at all."
