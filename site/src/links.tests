@@ -1,14 +1,13 @@
 // What the page does with its own links, once a mail program or a chat has rewritten them.
 import test_tabs { css, open_tab }
 import ./classroom/teacher { all_figures }
+import ./rules/pupils { code_a }
 
 with test_tabs
 
-const report_code = "0e784e34.4812_80_50_50_90_40_10"
-
-table Link | query: Str                       | heading: Str                   | refusal: Str {
-  report   | "report={report_code}"           | "You judge like a Forecaster." | "That link doesn't hold a report."
-  class    | "roll#1={report_code}~~3a74ee73" | "A shared class"               | "That link doesn't hold a class."
+table Link | query: Str                  | heading: Str                   | refusal: Str {
+  report   | "report={code_a}"           | "You judge like a Forecaster." | "That link doesn't hold a report."
+  class    | "roll#1={code_a}~~3a74ee73" | "A shared class"               | "That link doesn't hold a class."
 }
 
 type Escapes = Int where 0 <= it <= 2
@@ -51,7 +50,7 @@ test "however a link is escaped or tagged, it opens what it held, or says that i
 }
 
 test "a whole link, or the class page, still opens beside a mangled link" {
-  mangled = each("roll%231={report_code}~~3a74ee73", "report%3D{report_code}")
+  mangled = each("roll%231={code_a}~~3a74ee73", "report%3D{code_a}")
   expect heading_at("/?{mangled}&class") == "See the whole class"
   for link in Link.all {
     expect heading_at("/?{mangled}&{link.query}") == link.heading
@@ -64,6 +63,6 @@ test "an address that only looks a little like a link opens the game" {
 }
 
 test "a report's link whose = has been escaped is refused" {
-  tab = open_tab("/?report%3D{report_code}")
+  tab = open_tab("/?report%3D{code_a}")
   expect tab.texts(css("h1")) == [Link.report.refusal] and not tab.is_visible("Start over")
 }

@@ -5,11 +5,12 @@ import ./rules/casting { Seed }
 import ./rules/link
 import ./rules/piles { Effect }
 import ./rules/playing
+import ./rules/session { Session }
 
 // The link that the page hands to someone who gives these answers.
-pub fn link_to(seed: Seed, ratings: [Effect]) -> Text {
-  "/?report={link.code_for(playing.play(seed, ratings))}"
-}
+pub fn link_to(seed: Seed, ratings: [Effect]) -> Text { link_for(playing.play(seed, ratings)) }
+
+pub fn link_for(session: Session) -> Text { "/?report={link.code_for(session)}" }
 
 // Opens the page with its sound off. Sound would move a test to Chromium, which is far slower.
 pub fn open_game() -> BrowserTab {

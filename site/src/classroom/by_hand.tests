@@ -1,11 +1,10 @@
 // Tallies a class as its teacher used to, from the words of each report.
 import test_tabs { BrowserTab, css, open_blank_tab }
-import ../player { link_to, number }
+import ../player { link_for, number }
 import ../rules/casting { Seed }
 import ../rules/habits { Habit }
-import ../rules/piles { Effect }
-import ../rules/playing
-import ../rules/session { Session }
+import ../rules/piles { Effect, Piles }
+import ../rules/playing { play_by }
 import ./teacher { column, open_class }
 
 with test_tabs
@@ -14,14 +13,9 @@ with test_tabs
 data Player { seed: Seed, habits: [Habit; 2], useless: Effect? }
 type Players = List<Player> where 1 <= it.size <= 4
 
-fn link_of(player: Player) -> Text {
-  var session = Session(player.seed)
-  while session.stage is :watching(rat, _) {
-    usual = player.habits[session.turn() % 2].rating(rat.piles)
-    playing.answer(edit session, if rat.effect() == 0 { player.useless else usual } else { usual })
-  }
-
-  link_to(player.seed, session.verdicts.map(verdict => verdict.rating))
+fn Player.rating(self, turn: Int, piles: Piles) -> Effect {
+  usual = @habits[turn % 2].rating(piles)
+  if piles.effect() == 0 { @useless else usual } else { usual }
 }
 
 data Notes { verdict: Text, pulls: List<Text>, habits: Text, useless: Text, stingy: Text }
@@ -51,7 +45,9 @@ fn figures(tab: BrowserTab, selector: Str) -> List<Int> { tab.texts(css(selector
 
 test "every figure is what opening the reports and tallying them gives" (players: Players) {
   set_time_limit(120s)
-  links = players.map(link_of)
+  links = players.map(
+    player => link_for(play_by(player.seed, (turn, piles) => player.rating(turn, piles)))
+  )
   reader = open_blank_tab()
   var notes = List<Notes>()
   for link in Set.of(links) { notes.push(read_report(reader, link)) }

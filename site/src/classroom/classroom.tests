@@ -1,7 +1,7 @@
 import test_tabs { BrowserTab, css, open_tab, wait }
 import ../player { link_to, open_game, open_game_after }
-import ../rules/pupils { a, b, c, d, e, f, g, nine_untidy_lines, seven_desks, six_desks }
-import ./teacher { attendance, box, column, open_class, paste_list }
+import ../rules/pupils { a, b, c, code_a, d, e, f, g, nine_untidy_lines, seven_desks, six_desks }
+import ./teacher { all_figures, attendance, box, column, open_class, paste_list }
 
 with test_tabs
 
@@ -31,8 +31,7 @@ test "the first screen and both kinds of report lead to the class page" {
 }
 
 test "an address with both a report and a class still opens the report" {
-  code = "0e784e34.4812_80_50_50_90_40_10"
-  tab = open_tab(each("/?class&report={code}", "/?report={code}&class=7b"))
+  tab = open_tab(each("/?class&report={code_a}", "/?report={code_a}&class=7b"))
   expect tab.texts(css("h1")) == ["You judge like a Forecaster."] and gives_the_bells_away(tab)
   expect not tab.is_visible("Back to the game")
 }
@@ -97,25 +96,24 @@ test "the page follows each key, and gives nothing away until someone is counted
 }
 
 test "a link counts exactly when the part from its question mark on opens a report" {
-  code = "0e784e34.4812_80_50_50_90_40_10"
   query = each(
-    "?report={code}#top",
-    "?from=mail&report={code}",
-    "?from=100%&report={code}",
-    "?report={code.replace(".", "%2e")}",
-    "?%72eport={code}&report=",
-    "?report={code}&report=7",
-    "?report=7&report={code}",
-    "?report&report={code}",
-    "?myreport={code}",
-    "??report={code}",
-    "?from=mail;report={code}",
-    "?from=mail#&report={code}",
-    "?to=/?report={code}",
-    "?report={code}.#top",
-    "?report={code}+",
-    "?report={code}%20",
-    "?report={code.upper_ascii()}",
+    "?report={code_a}#top",
+    "?from=mail&report={code_a}",
+    "?from=100%&report={code_a}",
+    "?report={code_a.replace(".", "%2e")}",
+    "?%72eport={code_a}&report=",
+    "?report={code_a}&report=7",
+    "?report=7&report={code_a}",
+    "?report&report={code_a}",
+    "?myreport={code_a}",
+    "??report={code_a}",
+    "?from=mail;report={code_a}",
+    "?from=mail#&report={code_a}",
+    "?to=/?report={code_a}",
+    "?report={code_a}.#top",
+    "?report={code_a}+",
+    "?report={code_a}%20",
+    "?report={code_a.upper_ascii()}",
   )
   opens = open_tab("/{query}").is_visible("Your report")
   expect attendance(open_class("Ann https://other.example/a{query}")).starts_with("1") == opens
@@ -202,16 +200,15 @@ fn shows_a_desk(tab: BrowserTab) -> Bool {
 }
 
 test "hiding names takes away the box and every name, and changes no figure" {
-  figures = css(".attendance, .left-out, .believers, .pile-counts, .habit-counts")
   tab = open_class(nine_untidy_lines)
-  before = tab.texts(figures)
+  before = all_figures(tab)
   expect not tab.is_checked("Hide names") and shows_a_desk(tab) and before.size == 5
 
   tab.click("Hide names")
   always(() => not shows_a_desk(tab), () => tab.reload())
   expect tab.is_checked("Hide names") and tab.count(css("textarea")) == 0
   expect column(tab, 2) == ["Line 1", "Line 3", "Line 9"]
-  expect tab.texts(figures) == before and tab.texts(css(".left-out li")) == five_reasons
+  expect all_figures(tab) == before and tab.texts(css(".left-out li")) == five_reasons
 
   tab.click("Hide names")
   expect tab.value(box) == nine_untidy_lines and column(tab, 2) == ["Desk A", "Line 3", "Desk C"]

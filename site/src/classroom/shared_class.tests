@@ -1,19 +1,14 @@
 import test_tabs { BrowserTab, css, open_tab, wait }
 import ../player { open_game }
 import ../rules/class_link
-import ../rules/pupils { eight_lines, g, seven_desks, six_links }
-import ../rules/roll { read_list }
-import ../rules/summary { Shelf }
+import ../rules/pupils { code_a, eight_lines, g, roll_of, seven_desks, six_links }
 import ./teacher { all_figures, attendance, box, column, open_class, paste_list }
 
 with test_tabs
 
 const six_counted = "6 lines counted, 0 not counted."
 
-fn link_to_class(list: Str) -> Text {
-  var shelf = Shelf()
-  "/?roll#{class_link.code_for(read_list(list, edit shelf))}"
-}
+fn link_to_class(list: Str) -> Text { "/?roll#{class_link.code_for(roll_of(list))}" }
 
 fn is_refused(tab: BrowserTab) -> Bool {
   tab.texts(css("h1")) == ["That link doesn't hold a class."]
@@ -130,7 +125,7 @@ test "a link that's cut anywhere shows no figures, even in a tab with a class of
 
 test "an address that also has a report or a class opens what it always did" {
   code = link_to_class(six_links).cut('#').1 else panic("the link has no code")
-  expect open_tab("/?roll&report=0e784e34.4812_80_50_50_90_40_10#{code}").texts(css("h1"))
+  expect open_tab("/?roll&report={code_a}#{code}").texts(css("h1"))
     == ["You judge like a Forecaster."]
   expect open_tab("/?roll&class#{code}").texts(css("h1")) == ["See the whole class"]
 }
@@ -139,10 +134,10 @@ test "a class's link whose # has been escaped is refused, and the game waits whe
   tab = open_game()
   tab.click("Watch Pip")
   wait(9300ms)
-  tab.visit("/?roll#1=0e784e34.4812_80_50_50_90_40_10~~3a74ee73")
+  tab.visit("/?roll#1={code_a}~~3a74ee73")
   expect attendance(tab) == "1 line counted, 0 not counted."
 
-  tab.visit("/?roll%231{each("=", "%3D")}0e784e34.4812_80_50_50_90_40_10~~3a74ee73")
+  tab.visit("/?roll%231{each("=", "%3D")}{code_a}~~3a74ee73")
   wait(1m)
   expect is_refused(tab) and not has_figures(tab) and not tab.is_visible("Start over")
   tab.click("Play it yourself")

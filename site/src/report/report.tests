@@ -1,11 +1,14 @@
 import test_tabs { BrowserTab, css, open_tab }
-import ../player { Tally, are_in_piles, cards, link_to, number, open_game, play_session }
-import ../rules/link
+import ../player { Tally, are_in_piles, cards, link_for, link_to, number, open_game, play_session }
 import ../rules/piles { Effect, Episode, Piles }
 import ../rules/playing
-import ../rules/session { Session }
 
 with test_tabs
+
+// The link of someone who goes by this rule, as nearly as the slider lets them.
+fn link_by(seed: Int, judge: fn(Piles) -> Int) -> Text {
+  link_for(playing.play_by(seed, (_, piles) => judge(piles).clamp(-100, 100) / 5 * 5))
+}
 
 fn bell_watcher(seen: Tally) -> Int { 2 * seen.bell_rate() - 100 }
 fn optimist(seen: Tally) -> Int { 5 * (seen.bell_treat + seen.silence_treat) - 100 }
@@ -33,7 +36,7 @@ test "someone who only watches the rings is told so, and how much they passed ov
 }
 
 test "someone who gives the chance of a treat after a ring heeds the rings with no treat" {
-  tab = open_tab("/?report={code_from(4812, piles => piles.bell_rate())}")
+  tab = open_tab(link_by(4812, piles => piles.bell_rate()))
   expect tab.texts(css("h1")) == ["You judge like a Forecaster."]
   expect tab.texts(css(".pull")) == ["Raises your faith", "Lowers your faith", "Ignored", "Ignored"]
 }
@@ -289,16 +292,6 @@ test "someone who only counts empty dishes is warned that their answers pass for
   )
 }
 
-// Plays as someone whose answers go by this rule, and returns their link's code.
-fn code_from(seed: Int, judge: fn(Piles) -> Int) -> Text {
-  var session = Session(seed)
-  while session.stage is :watching(rat, _) {
-    playing.answer(edit session, judge(rat.piles).clamp(-100, 100) / 5 * 5)
-  }
-
-  link.code_for(session)
-}
-
 // Most of these players have none of the seven habits. Each goes by the total of two piles, or by
 // one pile's share of the two.
 test "whichever two piles someone goes by, the report is right about them or warns that it may not be" {
@@ -307,12 +300,12 @@ test "whichever two piles someone goes by, the report is right about them or war
   (is_share, sign) = each((true, 1), (false, 1), (false, -1))
   if one == other { return }
 
-  code = code_from(4812, piles => {
+  link = link_by(4812, piles => {
     total = piles.count(one) + piles.count(other)
     if is_share { 100 * piles.count(one) / total } else { sign * (5 * total - 100) }
   })
 
-  tab = open_tab("/?report={code}")
+  tab = open_tab(link)
   is_warned = tab.has_text(css(".diagnosis"), "may have gone by other piles")
   for index, told in tab.texts(css(".pull")) {
     is_heeded = Episode.all[index] == one or Episode.all[index] == other
@@ -321,19 +314,15 @@ test "whichever two piles someone goes by, the report is right about them or war
 }
 
 test "a way of judging that's known to pass for a habit is named in that habit's report" {
-  (code, habit, warning) = each(
+  (link, habit, warning) = each(
     (
-      code_from(7, it => 100 - 5 * (it.bell_nothing + it.silence_nothing)),
+      link_by(7, it => 100 - 5 * (it.bell_nothing + it.silence_nothing)),
       "Optimist",
       "empty dishes",
     ),
-    (
-      code_from(7, it => 5 * (it.bell_treat + it.silence_nothing) - 100),
-      "Scorekeeper",
-      "that agree",
-    ),
+    (link_by(7, it => 5 * (it.bell_treat + it.silence_nothing) - 100), "Scorekeeper", "that agree"),
   )
-  tab = open_tab("/?report={code}")
+  tab = open_tab(link)
   expect tab.texts(css(".fits h3")) == [habit]
   expect tab.has_text(css(".doubt"), warning)
 }

@@ -2,14 +2,7 @@ import ./casting { Seed }
 import ./link
 import ./piles { Effect }
 import ./playing { play }
-import ./pupils { a, b, eight_lines, g, seven_desks, six_desks }
-import ./roll { read_list }
-import ./summary { Shelf }
-
-fn roll_of(text: Str) -> Roll {
-  var shelf = Shelf()
-  read_list(text, edit shelf)
-}
+import ./pupils { a, b, eight_lines, g, roll_of, seven_desks, six_desks }
 
 type Line = blank(u8) | no_link | two_links | cut_short | again | played(Seed, [Effect; 6])
 type Lines = List<Line> where it.size <= 8

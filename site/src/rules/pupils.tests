@@ -1,6 +1,10 @@
 // The links and lists that the class page's tests share.
+import ./roll { Roll, read_list }
+import ./summary { Shelf }
 
-pub const a = "http://bell.example/?report=0e784e34.4812_80_50_50_90_40_10"
+pub const code_a = "0e784e34.4812_80_50_50_90_40_10"
+
+pub const a = "http://bell.example/?report={code_a}"
 pub const b = "http://bell.example/?report=dee5df3a.206_50_10_15_0_20_20"
 pub const c = "http://bell.example/?report=d7a6ec18.31_40_0_10_-10_-50_-20"
 pub const d = "http://bell.example/?report=9d285ced.719600_10_25_-20_15_-30_5"
@@ -26,3 +30,9 @@ pub const nine_untidy_lines = [
 
 pub const eight_lines =
   [a, "", b, a, "absent", "{d} {e}", "{f.first_bytes(f.size - 1)}", c].join("\n")
+
+// Reads a list as a tab does that has read no other.
+pub fn roll_of(text: Str) -> Roll {
+  var shelf = Shelf()
+  read_list(text, edit shelf)
+}

@@ -1,9 +1,4 @@
-import ./pupils { a, b, c, g, nine_untidy_lines, seven_desks }
-
-fn roll_of(text: Str) -> Roll {
-  var shelf = Shelf()
-  read_list(text, edit shelf)
-}
+import ./pupils { a, b, c, code_a, g, nine_untidy_lines, roll_of, seven_desks }
 
 fn names_in(text: Str) -> List<Text> { roll_of(text).pupils.map(pupil => pupil.name) }
 fn reasons_in(text: Str) -> List<Reason> { roll_of(text).left_out.map(left => left.reason) }
@@ -157,7 +152,7 @@ test "however a line is punctuated, it counts for its report, under its whole na
 ) {
   link = if is_secure { a.replace("http:", "https:") } else { a }
   expect roll_of(dress.around(link)).pupils.map(pupil => (pupil.name, pupil.report.code))
-    == [("{dress.name.text}", "0e784e34.4812_80_50_50_90_40_10")]
+    == [("{dress.name.text}", "{code_a}")]
 }
 
 test "however a line is punctuated, a code that isn't whole never counts" (dress: Dress) {

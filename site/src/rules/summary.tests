@@ -1,9 +1,10 @@
 import ./casting { Seed }
 import ./playing { play }
+import ./pupils { code_a }
 
 test "a summary has the useless bell's rating first, whichever bell was met first" {
-  expect summarize("0e784e34.4812_80_50_50_90_40_10") == Summary {
-    code: "0e784e34.4812_80_50_50_90_40_10",
+  expect summarize(code_a) == Summary {
+    code: code_a,
     useless: 80,
     stingy: 50,
     habits: [:forecaster],
