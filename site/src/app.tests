@@ -1,12 +1,8 @@
-import json
-import random
 import test_tabs { css, open_tab, wait }
 import ./player {
-  link_to, note_episodes, number, open_game, play_rat, rate, skip_rat, tally, watch_rat,
+  link_to, note_episodes, number, open_game, play_rat, rate, reload_with, saved_session, skip_rat,
+  tally, watch_rat,
 }
-import ./rules/piles { Piles }
-import ./rules/playing
-import ./rules/rat { Rat }
 
 with test_tabs
 
@@ -34,9 +30,8 @@ test "a reload goes on from the same episode, and the truth is still what was se
 test "if the saved session moves on in mid-episode, what's counted is still what's shown" {
   tab = open_game()
   noted = watch_rat(tab)
-  saved = tab.stored(:tab, "session") else panic("nothing was saved")
-  tab.store(:tab, "session", saved.replace(",40]", ",0]"))
-  tab.reload()
+  saved = saved_session(tab)
+  reload_with(tab, saved.replace(",40]", ",0]"))
   tab.click("Watch Pip")
   wait(300ms)
   tab.click("Pause")
@@ -82,48 +77,6 @@ test "starting over in the middle of the first rat's episode clears the box" {
   tab.click("Start over")
   tab.click("Yes, start over")
   expect tab.count(css(".caption")) == 0 and tab.is_visible("Watch Pip")
-}
-
-test "a saved rat whose episodes don't match its piles is thrown away" {
-  tab = open_game()
-  skip_rat(tab)
-  saved = tab.stored(:tab, "session") else panic("nothing was saved")
-  tab.store(:tab, "session", saved.replace("\"bell_nothing\",", "\"bell_treat\","))
-  tab.reload()
-  expect tab.is_visible("Cause, or coincidence?")
-}
-
-test "a saved session whose useless bell is out of its place is thrown away" {
-  tab = open_game()
-
-  // An odd seed has the useless bell second, so an even one can't go with a stingy first rat.
-  var stingy_first = Session(1)
-  stingy_first.see_episode()
-  saved = json.encode(stingy_first)
-  tab.store(:tab, "session", saved)
-  tab.reload()
-  expect tab.is_visible("1 of 40 episodes seen")
-  tab.store(:tab, "session", saved.replace("\"seed\":1,", "\"seed\":2,"))
-  tab.reload()
-  expect tab.is_visible("Cause, or coincidence?")
-}
-
-test "a saved session whose third rat isn't the one that its answers give is thrown away" {
-  var session = playing.play(4812, [60, 25]), rng = random.new(0)
-  for _ in 0..10 { session.see_episode() }
-
-  :watching(otto, _) = session.stage else panic("no rat is being watched")
-  saved = json.encode(session)
-  tab = open_game()
-  tab.store(:tab, "session", saved)
-  tab.reload()
-  expect tab.is_visible("Rat 3 of 6") and tab.is_visible("10 of 40 episodes seen")
-
-  // These piles are 1, 9, 6 and 24.
-  impostor = Rat.deal(Piles.from_rates(1, 1, 2), edit rng)
-  tab.store(:tab, "session", saved.replace(json.encode(otto), json.encode(impostor)))
-  tab.reload()
-  expect tab.is_visible("Rat 1 of 6") and tab.is_visible("Cause, or coincidence?")
 }
 
 test "the game goes on when the browser won't save it" {

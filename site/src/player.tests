@@ -19,11 +19,20 @@ pub fn open_game() -> BrowserTab {
   tab
 }
 
+pub fn saved_session(tab: BrowserTab) -> Text {
+  tab.stored(:tab, "session") else panic("nothing was saved")
+}
+
+// Reloads the page with this text as its saved session.
+pub fn reload_with(tab: BrowserTab, text: Str) {
+  tab.store(:tab, "session", text)
+  tab.reload()
+}
+
 // Opens the page at the next rat of someone who has given these answers.
 pub fn open_game_after(seed: Seed, ratings: [Effect]) -> BrowserTab {
   tab = open_game()
-  tab.store(:tab, "session", json.encode(playing.play(seed, ratings)))
-  tab.reload()
+  reload_with(tab, json.encode(playing.play(seed, ratings)))
   tab
 }
 

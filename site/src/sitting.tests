@@ -1,9 +1,11 @@
+// Which saved sessions a reload resumes, and which it drops.
 import json
 import random
-import test_tabs { BrowserTab }
-import ./player { open_game }
+import test_tabs
+import ./player { open_game, reload_with, saved_session, skip_rat }
 import ./rules/casting { Seed }
 import ./rules/piles { Piles }
+import ./rules/playing
 import ./rules/rat { Rat }
 
 with test_tabs
@@ -29,11 +31,6 @@ fn play_to(screen: Screen, seed: Seed, ratings: [Effect; 6]) -> Session {
   played
 }
 
-fn reload_with(tab: BrowserTab, text: Str) {
-  tab.store(:tab, "session", text)
-  tab.reload()
-}
-
 test "a saved session resumes on any screen, unless any one of its rats was dealt otherwise" (
   seed: Seed,
   ratings: [Effect; 6],
@@ -57,4 +54,41 @@ test "a saved session resumes on any screen, unless any one of its rats was deal
       expect tab.is_visible("Cause, or coincidence?") == (impostor != rat)
     }
   }
+}
+
+test "a saved rat whose episodes don't match its piles is thrown away" {
+  tab = open_game()
+  skip_rat(tab)
+  text = saved_session(tab)
+  reload_with(tab, text.replace("\"bell_nothing\",", "\"bell_treat\","))
+  expect tab.is_visible("Cause, or coincidence?")
+}
+
+test "a saved session whose useless bell is out of its place is thrown away" {
+  tab = open_game()
+
+  // An odd seed has the useless bell second, so an even one can't go with a stingy first rat.
+  var stingy_first = Session(1)
+  stingy_first.see_episode()
+  text = json.encode(stingy_first)
+  reload_with(tab, text)
+  expect tab.is_visible("1 of 40 episodes seen")
+  reload_with(tab, text.replace("\"seed\":1,", "\"seed\":2,"))
+  expect tab.is_visible("Cause, or coincidence?")
+}
+
+test "a saved session whose third rat isn't the one that its answers give is thrown away" {
+  var played = playing.play(4812, [60, 25]), rng = random.new(0)
+  for _ in 0..10 { played.see_episode() }
+
+  :watching(otto, _) = played.stage else panic("no rat is being watched")
+  text = json.encode(played)
+  tab = open_game()
+  reload_with(tab, text)
+  expect tab.is_visible("Rat 3 of 6") and tab.is_visible("10 of 40 episodes seen")
+
+  // These piles are 1, 9, 6 and 24.
+  impostor = Rat.deal(Piles.from_rates(1, 1, 2), edit rng)
+  reload_with(tab, text.replace(json.encode(otto), json.encode(impostor)))
+  expect tab.is_visible("Rat 1 of 6") and tab.is_visible("Cause, or coincidence?")
 }

@@ -1,6 +1,6 @@
 import json
 import test_tabs { BoundingBox, BrowserTab, becomes_true, css, open_blank_tab, wait }
-import ../player { open_game, rate, skip_rat }
+import ../player { open_game, rate, reload_with, skip_rat }
 import ../rules/playing
 
 with test_tabs
@@ -70,8 +70,7 @@ fn play_to_question(tab: BrowserTab, turn: Int) {
   var session = playing.play(4812, List.filled(turn, 20))
   for _ in 0..39 { session.see_episode() }
 
-  tab.store(:tab, "session", json.encode(session))
-  tab.reload()
+  reload_with(tab, json.encode(session))
   tab.click("Resume")
   wait(949ms)
   expect not tab.is_visible("Lock it in")

@@ -1,7 +1,7 @@
 import json
 import random
 import test_tabs { BrowserTab, css, wait }
-import ../player { note_episodes, open_game, open_game_after, play_rat }
+import ../player { note_episodes, open_game, open_game_after, play_rat, saved_session }
 import ../rules/session { Session }
 
 with test_tabs
@@ -76,7 +76,7 @@ test "however a rat is interrupted, the outcomes that appear are its 40 episodes
   tab = open_game()
   tab.click("Watch Pip")
   wait(700ms)
-  saved = tab.stored(:tab, "session") else panic("nothing was saved")
+  saved = saved_session(tab)
   :watching(rat, _) = json.decode<Session>(saved).stage else panic("no rat is being watched")
 
   var shown = List<Text>(), was_showing = false
