@@ -49,6 +49,22 @@ test "however a link is escaped or tagged, it opens what it held, or says that i
   }
 }
 
+test "an address of several kinds, or of half of one, has one page's heading and header" {
+  (address, heading, buttons) = each<(Text, Str, List<Text>)>(
+    ("/?report", Link.report.refusal, []),
+    ("/?report=&class", Link.report.refusal, []),
+    ("/?roll&report=7#1={code_a}~~3a74ee73", Link.report.refusal, []),
+    ("/?report%3D{code_a}&roll", Link.class.refusal, []),
+    ("/?class&report%3D{code_a}", "See the whole class", ["Back to the game"]),
+    ("/?class#1={code_a}~~3a74ee73", "See the whole class", ["Back to the game"]),
+    ("/#1={code_a}~~3a74ee73", "Cause, or coincidence?", ["Sound", "Start over"]),
+  )
+  tab = open_tab(address)
+  expect tab.texts(css("h1")) == [heading]
+  expect tab.count(css(".masthead a, .masthead button")) == buttons.size
+  expect buttons.all(button => tab.is_visible(button))
+}
+
 test "a whole link, or the class page, still opens beside a mangled link" {
   mangled = each("roll%231={code_a}~~3a74ee73", "report%3D{code_a}")
   expect heading_at("/?{mangled}&class") == "See the whole class"

@@ -1,7 +1,7 @@
 // Which saved sessions a reload resumes, and which it drops.
 import json
 import random
-import test_tabs
+import test_tabs { wait }
 import ./player { open_game, reload_with, saved_session, skip_rat }
 import ./rules/casting { Seed }
 import ./rules/piles { Piles }
@@ -91,4 +91,46 @@ test "a saved session whose third rat isn't the one that its answers give is thr
   impostor = Rat.deal(Piles.from_rates(1, 1, 2), edit rng)
   reload_with(tab, text.replace(json.encode(otto), json.encode(impostor)))
   expect tab.is_visible("Rat 1 of 6") and tab.is_visible("Cause, or coincidence?")
+}
+
+// The page saved this, as one line, for answers of +60 and +25 and ten of Otto's episodes.
+const already_saved = `
+  {"seed":4812,"verdicts":[{"rat":{"episodes":["bell_treat","bell_treat","bell_treat",
+  "bell_treat","silence_treat","bell_treat","silence_treat","bell_treat","bell_treat",
+  "bell_nothing","silence_treat","bell_treat","bell_nothing","bell_treat","bell_treat",
+  "bell_treat","silence_treat","bell_treat","bell_nothing","silence_nothing","silence_treat",
+  "bell_treat","bell_treat","bell_treat","silence_treat","bell_nothing","bell_treat",
+  "bell_treat","silence_treat","bell_treat","bell_nothing","bell_nothing","bell_treat",
+  "silence_nothing","bell_treat","bell_treat","bell_treat","silence_treat","bell_treat",
+  "bell_treat"],"piles":{"bell_treat":24,"bell_nothing":6,"silence_treat":8,"silence_nothing":2}},
+  "rating":60},{"rat":{"episodes":["silence_nothing","silence_nothing","silence_nothing",
+  "silence_nothing","silence_nothing","silence_nothing","silence_nothing","silence_nothing",
+  "bell_treat","silence_nothing","bell_nothing","bell_treat","silence_treat","bell_nothing",
+  "silence_nothing","silence_nothing","bell_nothing","silence_nothing","silence_nothing",
+  "silence_nothing","bell_nothing","silence_treat","bell_treat","silence_nothing",
+  "silence_nothing","silence_nothing","silence_nothing","silence_nothing","silence_nothing",
+  "silence_nothing","silence_nothing","silence_treat","silence_nothing","silence_nothing",
+  "silence_nothing","bell_treat","silence_nothing","silence_nothing","bell_nothing",
+  "bell_treat"],"piles":{"bell_treat":5,"bell_nothing":5,"silence_treat":3,"silence_nothing":27}},
+  "rating":25}],"stage":{"watching":[{"episodes":["silence_treat","silence_treat","bell_treat",
+  "bell_treat","silence_treat","silence_treat","silence_treat","bell_treat","bell_treat",
+  "silence_treat","silence_treat","silence_treat","silence_nothing","silence_treat","bell_treat",
+  "bell_nothing","silence_treat","silence_treat","silence_treat","silence_treat",
+  "silence_nothing","bell_treat","silence_treat","silence_treat","silence_treat","silence_treat",
+  "bell_treat","silence_treat","bell_nothing","bell_treat","silence_nothing","silence_treat",
+  "silence_treat","silence_treat","silence_treat","silence_treat","silence_treat",
+  "silence_treat","silence_treat","silence_treat"],"piles":{"bell_treat":8,"bell_nothing":2,
+  "silence_treat":27,"silence_nothing":3}},10]}}
+  `
+
+// If this fails, people who are in the middle of a session lose it.
+test "a session that has already been saved still resumes, and is saved in the same words" {
+  text = already_saved.replace("\n", "")
+  tab = open_game()
+  reload_with(tab, text)
+  expect tab.is_visible("Rat 3 of 6") and tab.is_visible("10 of 40 episodes seen")
+
+  tab.click("Step")
+  wait(1s)
+  expect saved_session(tab) == text.replace(",10]", ",11]")
 }

@@ -1,7 +1,7 @@
 import test_tabs { BoundingBox, BrowserTab, css }
 import ../player { link_to }
 import ../rules/pupils { nine_untidy_lines, seven_desks, six_desks }
-import ./teacher { attendance, open_class, paste_list }
+import ./teacher { attendance, column, open_class, paste_list }
 
 with test_tabs
 
@@ -65,6 +65,13 @@ test "each rating has a dot at its place on the scale, and equal ones can both b
   paste_list(tab, seven_desks)
   expect dotted(tab, ".stingy") == [10, 10, 25, 40, 45, 50, 70]
   expect_every_dot_in_sight(tab, ".stingy", 7)
+}
+
+test "a rating between the slider's stops has its dot at the nearest, and is exact elsewhere" {
+  tab = open_class("/?report=75c5c4b2.4812_12_13_0_0_0_0")
+  expect column(tab, 4) == ["+12"] and column(tab, 5) == ["+13"] and medians(tab) == ["+12", "+13"]
+  expect dotted(tab, ".useless") == [10] and dotted(tab, ".stingy") == [15]
+  expect tab.texts(css(".verdicts li"))[1..3] == ["1 gave it some faith", "0 weren't fooled"]
 }
 
 test "200 equal ratings can all be seen, on a projector, a tablet and a phone" {

@@ -86,6 +86,20 @@ test "punctuation doesn't get a repeated, doubled or damaged link counted" {
   ]
 }
 
+test "a link doesn't count if it's split by a semicolon, is a class's, or has been escaped" {
+  lines = [
+    "Desk A /?from=a;b&report={code_a}",
+    "Desk B /?roll#1={code_a}~~3a74ee73",
+    "/?report={code_a} Desk C",
+    "Desk D /?report%3Ddee5df3a.206_50_10_15_0_20_20",
+  ]
+
+  tab = open_class(lines.join("\n"))
+  expect attendance(tab) == "1 line counted, 3 not counted." and column(tab, 2) == ["Line 3"]
+  expect tab.texts(css(".left-out li"))
+    == ["Line 1: the link doesn't open", "Line 2: no link", "Line 4: no link"]
+}
+
 test "the page follows each key, and gives nothing away until someone is counted" {
   tab = open_tab("/?class")
   tab.type(box, "Ann {b.first_bytes(b.size - 1)}")
@@ -162,6 +176,17 @@ test "each tab has its own list, which survives a reload and goes with the tab" 
   expect next.value(box) == "" and attendance(next) == "" and not gives_the_bells_away(next)
   expect not next.is_checked("Hide names") and next.count(css("h2")) == 0
   expect next.stored_keys(each(:local, :device, :unsent)).is_empty()
+}
+
+// If this fails, a teacher loses their list, or the names that they hid are shown.
+test "a list and a switch that have already been saved are still read" {
+  tab = open_tab("/?class")
+  tab.store(:tab, "class", `"Desk A /?report=0e784e34.4812_80_50_50_90_40_10\nabsent"`)
+  tab.store(:tab, "hide-names", "true")
+  tab.reload()
+  expect attendance(tab) == "1 line counted, 1 not counted." and column(tab, 2) == ["Line 1"]
+  tab.click("Hide names")
+  expect column(tab, 2) == ["Desk A"]
 }
 
 test "going back to an earlier copy of the page finds the latest list" {

@@ -1,6 +1,7 @@
 import test_tabs { BrowserTab, css, open_tab, wait }
 import ../player { open_game }
 import ../rules/class_link
+import ../rules/habits { Habit }
 import ../rules/pupils { code_a, eight_lines, g, roll_of, seven_desks, six_links }
 import ./teacher { all_figures, attendance, box, column, open_class, paste_list }
 
@@ -53,6 +54,28 @@ test "a shared class has the lines that weren't counted, with their reasons" {
     "Line 6: more than one link",
     "Line 7: the link doesn't open",
   ]
+}
+
+// If this fails, class links that have been sent are refused.
+test "a link that has been sent still opens, whatever its pupils were told" {
+  tab = open_tab(
+    [
+      "/?roll#1=0e784e34.4812_80_50_50_90_40_10/2=dee5df3a.206_50_10_15_0_20_20",
+      "/3=d7a6ec18.31_40_0_10_-10_-50_-20/4=29e8d309.58_-30_70_90_-85_100_-100",
+      "/5=83666dc3.77_45_25_-10_20_-65_-20/6=3104d038.4812_60_0_-80_-40_80_-80",
+      "/7=c2b480db.4812_50_25_-55_70_-80_80/8=a74d8e60.4812_60_-60_-40_-75_-25_45~~cf718660",
+    ].join("")
+  )
+  expect attendance(tab) == "8 lines counted, 0 not counted."
+  expect tab.texts(css(".median b")) == ["+50", "+32.5"]
+
+  // The checksum has a word for each trust, habit and pull, and this class has every one of them.
+  expect tab.texts(css(".verdicts b")) == ["5", "1", "1", "1"]
+  expect tab.texts(css(".given li"))
+    == Habit.all.map(habit => "{habit.title} 1 alone 0 among others")
+  expect tab.texts(css(".habit-counts footer p")) == ["0 given several habits", "1 given none"]
+  expect tab.texts(css(".piles article:nth-child(3) li"))
+    == ["Raises your faith 1", "Lowers your faith 3", "Ignored 3", "Can't tell 1"]
 }
 
 test "going back from a pupil's report finds the shared class in the same order" {

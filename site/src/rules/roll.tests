@@ -36,6 +36,10 @@ test "a link starts at the first address before its report, or else with its wor
   expect names_in("https://ada.example Who?{a}") == ["https://ada.example Who?"]
 }
 
+test "a link's end loses its punctuation, and then its control characters" {
+  expect names_in("Ada {a}\u{1}.") == ["Ada"] and reasons_in("{a}.\u{1}") == [:does_not_open]
+}
+
 test "the same link twice on a line is more than one link" {
   expect reasons_in("{a},{a}\n{a} report=") == [:several_links, :several_links]
 }

@@ -150,3 +150,16 @@ test "no press that begins in the question's first second gives a rating, and th
   wait(3s)
   expect tab.texts(css(".figures .you")) == ["You said +40"]
 }
+
+test "a reload asks the question afresh, with the slider at zero and another second to wait" {
+  tab = open_game()
+  skip_rat(tab)
+  tab.type(css("#rating"), "40")
+  expect tab.is_enabled("Lock it in")
+
+  tab.reload()
+  expect tab.is_visible(question) and tab.value(css("#rating")) == "0"
+  expect tab.is_disabled("Lock it in")
+  wait(1.5s)
+  expect tab.is_enabled("Lock it in")
+}
