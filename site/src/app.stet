@@ -1,15 +1,14 @@
 import icons { Icon }
-import router
 import widgets/dialog
 import widgets/tooltips
 import ./art/cast { Character, Portrait }
 import ./art/props { Bell }
 import ./classroom/classroom { Classroom, SharedClass }
+import ./navigation
 import ./playback
-import ./register
 import ./report/report { Report }
 import ./report/sharing { Sharing }
-import ./rules/address { has_mangled }
+import ./rules/address
 import ./rules/beats { Beat }
 import ./rules/link
 import ./rules/session { Session }
@@ -30,34 +29,28 @@ claim never uses Beat.advance except [playback.advance]
 claim before sitting.start_over() { dialog.confirm returned true }
 
 view Page() {
-  live shared_code = router.query("report")
-  live is_shared_class = router.query("roll") is not none or has_mangled(router.url, "roll")
-  live is_mangled_report = has_mangled(router.url, "report")
-
   <div class="page">
     <header class="masthead">
       <p class="name">
         <svg viewBox="-46 -4 92 92" aria-hidden="true"><Bell color="#e8764a"/></svg>
         "Does the Bell Work?"
       </p>
-      if register.is_open {
-        <a class="button" href="./">"Back to the game"</a>
-      } else if @shared_code is none and not @is_shared_class and not @is_mangled_report {
-        <Progress turn={sitting.session.turn()}/>
-        <Tools/>
+      match navigation.current {
+        :own_class => <a class="button" href={address.to_game}>"Back to the game"</a>
+        :game => {
+          <Progress turn={sitting.session.turn()}/>
+          <Tools/>
+        }
+        else => {}
       }
     </header>
-    <main class.from-the-top={register.is_open}>
-      if @shared_code is some(code) {
-        <Shared code={code}/>
-      } else if register.is_open {
-        <Classroom/>
-      } else if @is_shared_class {
-        <SharedClass code={router.fragment()}/>
-      } else if @is_mangled_report {
-        <NoReport/>
-      } else {
-        <Game/>
+    <main class.from-the-top={navigation.current is :own_class}>
+      match navigation.current {
+        :report(code) => <Shared code={code}/>
+        :own_class => <Classroom/>
+        :shared_class(code) => <SharedClass code={code}/>
+        :mangled_report => <NoReport/>
+        :game => <Game/>
       }
     </main>
     <dialog.ConfirmDialog/>

@@ -1,12 +1,9 @@
 // Holds the teacher's list, and keeps it across a reload. While names are hidden, nothing that
 // other files can read here has one.
-import router
 import storage
+import ./navigation
 import ./rules/roll { Roll, read_list }
 import ./rules/summary { Shelf }
-
-// A link that has both is a report's.
-pub live is_open = router.query("class") is not none and router.query("report") is none
 
 // Pupils share computers, so their names go with the tab.
 live saved_text = storage.slot("class", "", area: :tab)
@@ -24,7 +21,7 @@ pub fn set_hides_names(is_on: Bool) { @saved_switch.set(is_on) }
 
 // The game and the reports never wait for a class's links to be opened.
 task follow_the_list {
-  run while @is_open
+  run while navigation.current is :own_class
   restart on @saved_text.value
 
   @named_roll = read_list(@saved_text.value, edit @shelf)

@@ -2,6 +2,7 @@
 // came by a link has the same findings, and no list.
 import ../link_field { LinkField }
 import ../register
+import ../rules/address
 import ../rules/class_link
 import ../rules/roll { Pupil, Reason, Roll }
 import ../screens/shared { Invitation }
@@ -114,7 +115,7 @@ view ClassLink(roll: Roll) {
       "It holds these figures, and no names. If you change the list, copy it again."
     </p>
     // The key takes "Copied." away once the clipboard's link is out of date.
-    <LinkField key={@code} label="Link to this class" ending="?roll#{@code}"/>
+    <LinkField key={@code} label="Link to this class" ending={address.class_ending(@code)}/>
   </div>
 }
 

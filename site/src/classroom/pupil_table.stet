@@ -1,6 +1,7 @@
 // Each counted pupil, with a link to their report.
 import fields { Fields }
 import extra/data_table { Query }
+import ../rules/address
 import ../rules/roll { Pupil }
 import ../words
 
@@ -42,7 +43,7 @@ pub view PupilTable(pupils: List<Pupil>, has_names: Bool, edit sort: Text) {
             "useless" => <b class="you">{words.signed(row.useless)}</b>
             "stingy" => <b class="you">{words.signed(row.stingy)}</b>
             "code" => <a
-              href="./?report={row.code}"
+              href={address.to_report(row.code)}
               aria-label="Open the report on line {row.line}"
             >
               "Open"

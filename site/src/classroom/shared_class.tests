@@ -146,13 +146,6 @@ test "a link that's cut anywhere shows no figures, even in a tab with a class of
   }
 }
 
-test "an address that also has a report or a class opens what it always did" {
-  code = link_to_class(six_links).cut('#').1 else panic("the link has no code")
-  expect open_tab("/?roll&report={code_a}#{code}").texts(css("h1"))
-    == ["You judge like a Forecaster."]
-  expect open_tab("/?roll&class#{code}").texts(css("h1")) == ["See the whole class"]
-}
-
 test "a class's link whose # has been escaped is refused, and the game waits where it was" {
   tab = open_game()
   tab.click("Watch Pip")

@@ -1,6 +1,7 @@
 // The end of the player's own report: a link to send, and another go.
 import ../classroom/entrance { ForTeachers }
 import ../link_field { LinkField }
+import ../rules/address
 import ../rules/link
 import ../rules/session { Session }
 
@@ -12,7 +13,7 @@ pub view Sharing(session: Session, on.start_over) {
       "Six answers make a sketch and not a measurement, so try again and see whether it holds."
     </p>
     <p class="keep">"Closing this tab loses your report, unless you keep the link."</p>
-    <LinkField label="Link to this report" ending="?report={link.code_for(session)}">
+    <LinkField label="Link to this report" ending={address.report_ending(link.code_for(session))}>
       <button class="primary" on.click={on.start_over()}>"Try six new rats"</button>
     </LinkField>
     <ForTeachers/>

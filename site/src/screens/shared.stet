@@ -1,6 +1,7 @@
 // Shows a report that came by a link. It leaves this tab's own session alone.
 import ../classroom/entrance { ForTeachers }
 import ../report/report { Report }
+import ../rules/address
 import ../rules/link
 
 pub view Shared(code: Str) {
@@ -31,5 +32,5 @@ pub view NoReport() {
 }
 
 pub view Invitation() {
-  <a class="button primary" href="./">"Play it yourself"</a>
+  <a class="button primary" href={address.to_game}>"Play it yourself"</a>
 }

@@ -1,4 +1,4 @@
-// What the page does with its own links, once a mail program or a chat has rewritten them.
+// Which page each address opens, even once a mail program or a chat has rewritten it.
 import test_tabs { css, open_tab }
 import ./classroom/teacher { all_figures }
 import ./rules/pupils { code_a }
@@ -63,6 +63,11 @@ test "an address of several kinds, or of half of one, has one page's heading and
   expect tab.texts(css("h1")) == [heading]
   expect tab.count(css(".masthead a, .masthead button")) == buttons.size
   expect buttons.all(button => tab.is_visible(button))
+}
+
+test "a class's link gives way to a report, and to the tab's own class" {
+  expect heading_at("/?roll&report={code_a}#1={code_a}~~3a74ee73") == Link.report.heading
+  expect heading_at("/?roll&class#1={code_a}~~3a74ee73") == "See the whole class"
 }
 
 test "a whole link, or the class page, still opens beside a mangled link" {

@@ -1,0 +1,5 @@
+// Follows the tab's address.
+import router
+import ./rules/address { Address }
+
+pub live current = Address.read(router.url)
