@@ -1,5 +1,6 @@
 // Packs a class into a link, without its names, and reads it back.
 import crc
+import ./habits { Habit, Pull }
 import ./roll { LeftOut, Pupil, Reason, Roll, by_line }
 import ./summary { Summary, summarize }
 import ./trust { Trust }
@@ -120,9 +121,35 @@ fn checksum(roll: Roll) -> Text {
 
 fn write_findings(report: Summary) -> Text {
   trust = Trust.from_ratings(report.useless, report.stingy)
-  habits = report.habits.map(habit => "{habit.name}").join(" ")
-  pulls = report.pulls.map(pull => "{pull?.name else "unknown"}").join(" ")
-  "{report.useless} {report.stingy} {trust.name} {habits} {pulls}"
+  habits = report.habits.map(habit => "{habit_word(habit)}").join(" ")
+  pulls = report.pulls.map(pull => "{pull_word(pull)}").join(" ")
+  "{report.useless} {report.stingy} {trust_word(trust)} {habits} {pulls}"
+}
+
+// Don't change the words in these three tables, even if their cases are renamed. They're in the
+// checksums of the links that have been sent, which would then be refused.
+table trust_word(trust: Trust) -> Str {
+  :more_than_working => "more_than_working"
+  :some_faith        => "some_faith"
+  :not_fooled        => "not_fooled"
+  :blamed            => "blamed"
+}
+
+table habit_word(habit: Habit) -> Str {
+  :collector    => "collector"
+  :bell_watcher => "bell_watcher"
+  :forecaster   => "forecaster"
+  :treat_tracer => "treat_tracer"
+  :optimist     => "optimist"
+  :scorekeeper  => "scorekeeper"
+  :experimenter => "experimenter"
+}
+
+table pull_word(found: Pull?) -> Str {
+  some(:raises)  => "raises"
+  some(:lowers)  => "lowers"
+  some(:ignored) => "ignored"
+  none           => "unknown"
 }
 
 // Anyone can work out a checksum, so a link that was made by hand is held to a list's rules.

@@ -1,6 +1,8 @@
 // The report's four verdicts on the useless bell.
 import ./piles { Effect }
 
+// Links that have been sent depend on a word for each case, which `trust_word` in class_link.stet
+// keeps for them.
 pub type Trust = more_than_working | some_faith | not_fooled | blamed
 
 // Compares the ratings of the generous, useless bell and of the stingy one that worked.
