@@ -64,9 +64,9 @@ pub table pull_label(found: Pull?) -> Str {
 }
 
 // Compares the ratings of the generous, useless bell and of the stingy one that worked.
-pub fn faith(useless: Effect, working: Effect) -> Str {
-  match Trust.from_ratings(useless, working) {
-    :more_than_working => "You trusted a useless bell more than one that worked."
+pub fn faith(useless: Effect, stingy: Effect) -> Str {
+  match Trust.from_ratings(useless, stingy) {
+    :more_than_stingy => "You trusted a useless bell more than one that worked."
     :some_faith => "A useless bell earned some of your faith."
     :not_fooled => "The generous bell didn't fool you."
     :blamed => "You blamed a bell that did nothing at all."

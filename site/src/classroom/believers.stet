@@ -5,16 +5,16 @@ import ../rules/trust { Trust }
 import ./dot_chart { DotChart }
 
 table label(trust: Trust) -> Str {
-  :more_than_working => "trusted it more than the bell that worked"
-  :some_faith        => "gave it some faith"
-  :not_fooled        => "weren't fooled"
-  :blamed            => "blamed it"
+  :more_than_stingy => "trusted it more than the bell that worked"
+  :some_faith       => "gave it some faith"
+  :not_fooled       => "weren't fooled"
+  :blamed           => "blamed it"
 }
 
 pub view Believers(reports: List<Summary>) {
   <section class="believers">
     <h2>"Faith in a useless bell"</h2>
-    <ul class="verdicts">
+    <ul class="trust-counts">
       for trust in Trust.all {
         count = tally.with_trust(reports, trust)
         <li class="sheet">

@@ -29,9 +29,9 @@ fn expect_every_dot_in_sight(tab: BrowserTab, bell: Str, count: Int) {
   }
 }
 
-test "the verdicts and the medians are those of the counted reports" {
+test "the counts of each trust and the medians are those of the counted reports" {
   tab = open_class(six_desks)
-  expect tab.texts(css(".verdicts li")) == [
+  expect tab.texts(css(".trust-counts li")) == [
     "2 trusted it more than the bell that worked",
     "1 gave it some faith",
     "2 weren't fooled",
@@ -45,7 +45,7 @@ test "the verdicts and the medians are those of the counted reports" {
 
   paste_list(tab, nine_untidy_lines)
   expect medians(tab) == ["+50", "+40"]
-  expect tab.texts(css(".verdicts li"))[1..]
+  expect tab.texts(css(".trust-counts li"))[1..]
     == ["0 gave it some faith", "1 wasn't fooled", "0 blamed it"]
   expect tab.name_of(css(".useless .scale"))
     == "1 said 0, 1 said +50 and 1 said +80. The true effect is 0."
@@ -71,7 +71,7 @@ test "a rating between the slider's stops has its dot at the nearest, and is exa
   tab = open_class("/?report=75c5c4b2.4812_12_13_0_0_0_0")
   expect column(tab, 4) == ["+12"] and column(tab, 5) == ["+13"] and medians(tab) == ["+12", "+13"]
   expect dotted(tab, ".useless") == [10] and dotted(tab, ".stingy") == [15]
-  expect tab.texts(css(".verdicts li"))[1..3] == ["1 gave it some faith", "0 weren't fooled"]
+  expect tab.texts(css(".trust-counts li"))[1..3] == ["1 gave it some faith", "0 weren't fooled"]
 }
 
 test "200 equal ratings can all be seen, on a projector, a tablet and a phone" {

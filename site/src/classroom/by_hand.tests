@@ -18,14 +18,14 @@ fn Player.rating(self, turn: Int, piles: Piles) -> Effect {
   if piles.effect() == 0 { @useless else usual } else { usual }
 }
 
-data Notes { verdict: Text, pulls: List<Text>, habits: Text, useless: Text, stingy: Text }
+data Notes { trust: Text, pulls: List<Text>, habits: Text, useless: Text, stingy: Text }
 
 fn read_report(tab: BrowserTab, link: Str) -> Notes {
   tab.visit(link)
   named = tab.texts(css("h1"))[0].strip_prefix("You judge like ").map(it => "{it}") else "None."
   ratings = tab.texts(css(".faith .you dd"))
   Notes {
-    verdict: tab.texts(css(".faith h2"))[0],
+    trust: tab.texts(css(".faith h2"))[0],
     pulls: tab.texts(css(".pull")),
     habits: " {named}".replace(" a ", " ").replace(" an ", " ").replace(".", "").trim(),
     useless: ratings[0],
@@ -57,9 +57,9 @@ test "every figure is what opening the reports and tallying them gives" (players
   expect column(tab, 4) == notes.map(it => it.useless)
   expect column(tab, 5) == notes.map(it => it.stingy)
 
-  expect figures(tab, ".verdicts b")
+  expect figures(tab, ".trust-counts b")
     == ["more than", "some of", "didn't fool", "blamed"].map(said => {
-      notes.count(it => it.verdict.contains(said))
+      notes.count(it => it.trust.contains(said))
     })
 
   expect tab.texts(css(".median b")).filter_map(it => it.replace("−", "-").to_float())

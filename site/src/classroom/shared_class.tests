@@ -28,7 +28,7 @@ test "a shared class says what it is, has no box, and shows the same after a rel
   expect tab.count(css("textarea, input")) == 0 and not tab.is_visible("Start over")
 
   expect attendance(tab) == six_counted and has_figures(tab)
-  expect tab.texts(css(".verdicts b")) == ["2", "1", "2", "1"]
+  expect tab.texts(css(".trust-counts b")) == ["2", "1", "2", "1"]
   expect tab.texts(css(".median b")) == ["+17.5", "+42.5"]
   expect tab.texts(css(".piles h3"))[0] == "Bell, treat"
   expect tab.texts(css(".piles li"))[0] == "Raises your faith 5"
@@ -70,7 +70,7 @@ test "a link that has been sent still opens, whatever its pupils were told" {
   expect tab.texts(css(".median b")) == ["+50", "+32.5"]
 
   // The checksum has a word for each trust, habit and pull, and this class has every one of them.
-  expect tab.texts(css(".verdicts b")) == ["5", "1", "1", "1"]
+  expect tab.texts(css(".trust-counts b")) == ["5", "1", "1", "1"]
   expect tab.texts(css(".given li"))
     == Habit.all.map(habit => "{habit.title} 1 alone 0 among others")
   expect tab.texts(css(".habit-counts footer p")) == ["0 given several habits", "1 given none"]

@@ -107,7 +107,7 @@ test "each habit's report has its own question and sketch" {
   expect tab.has_text(css(".diagnosis .lead"), sketch)
 }
 
-test "each pile's verdict is beside that pile's card" {
+test "each pile's pull is beside that pile's card" {
   tab = open_tab(link_to(4812, [50, 25, -55, 70, -80, 80]))
   tiles = [1, 2, 3, 4].map(nth => ".attention li:nth-child({nth})")
   expect tiles.map(tile => tab.count(css("{tile} .rung")) > 0) == [true, true, false, false]

@@ -129,10 +129,10 @@ fn write_findings(report: Summary) -> Text {
 // Don't change the words in these three tables, even if their cases are renamed. They're in the
 // checksums of the links that have been sent, which would then be refused.
 table trust_word(trust: Trust) -> Str {
-  :more_than_working => "more_than_working"
-  :some_faith        => "some_faith"
-  :not_fooled        => "not_fooled"
-  :blamed            => "blamed"
+  :more_than_stingy => "more_than_working"
+  :some_faith       => "some_faith"
+  :not_fooled       => "not_fooled"
+  :blamed           => "blamed"
 }
 
 table habit_word(habit: Habit) -> Str {

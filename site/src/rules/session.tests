@@ -33,8 +33,8 @@ test "six rats lead to the report, and just one of their bells is useless" (
   expect session.verdicts.count(verdict => verdict.rat.effect() == 0) == 1
 
   // The report says that the other opener was stingy, and raised the chance of a treat.
-  stingy = session.verdicts[casting.stingy_turn(seed)].rat
-  expect stingy.piles.bell_treat <= 5 and stingy.effect() >= 30
+  stingy_rat = session.verdicts[casting.stingy_turn(seed)].rat
+  expect stingy_rat.piles.bell_treat <= 5 and stingy_rat.effect() >= 30
 }
 
 test "a session can be saved and read back after any steps" (seed: Seed, steps: List<Step>) {

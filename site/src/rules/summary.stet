@@ -7,6 +7,7 @@ import ./suspects
 
 pub data Summary {
   code: Text,
+  // These are the ratings of the generous, useless bell and of the stingy one that works.
   useless: Effect,
   stingy: Effect,
   // These are in the report's order. There are none if no habit explains the answers.

@@ -12,6 +12,7 @@ pub const slack = 40
 // If even the closest habit misses by more than this for each rat, it isn't a fair description.
 const worst_fair_miss = 18
 
+// A rat, and the rating that the player gave its bell.
 pub data Verdict { rat: Rat, rating: Effect }
 pub Verdict is Json
 

@@ -23,7 +23,7 @@ pub fn given_among_others(reports: [Summary], habit: Habit) -> Int {
 pub fn given_several(reports: [Summary]) -> Int { reports.count(report => report.habits.size > 1) }
 pub fn given_none(reports: [Summary]) -> Int { reports.count(report => report.habits.is_empty()) }
 
-// Each pupil is in just one figure for the verdicts, one for each pile, and one for the habits.
+// Each pupil is in just one figure for their trust, one for each pile, and one for the habits.
 pub proof fn everyone_counts_once(reports: [Summary], pile: Episode) {
   claim Trust.all.sum(trust => with_trust(reports, trust)) == reports.size
   claim Pull.all.sum(pull => with_pull(reports, pile, pull)) + with_pull(reports, pile, none)
