@@ -49,6 +49,10 @@ button.large { height: auto; padding: 0.75rem 1.4rem; font-size: 1.1rem; }
   align-items: center;
 }
 
+/* The teacher's page, and a shared class's. */
+.classroom { display: grid; grid-template-columns: minmax(0, 1fr); gap: clamp(2.5rem, 6vw, 4.5rem); padding-top: 1rem; }
+.classroom > .panel > .lead { max-width: 50rem; }
+
 .sheet {
   margin: 0;
   padding: clamp(0.8rem, 2.2vw, 1.5rem);

@@ -3,17 +3,18 @@ import widgets/dialog
 import widgets/tooltips
 import ./art/cast { Character, Portrait }
 import ./art/props { Bell }
-import ./classroom/classroom { Classroom, SharedClass }
+import ./classroom/own_class { OwnClass }
+import ./classroom/shared_class { SharedClass }
+import ./entrances { BackToGame }
 import ./navigation
 import ./playback
 import ./report/report { Report }
+import ./report/shared_report { NoReport, SharedReport }
 import ./report/sharing { Sharing }
-import ./rules/address
 import ./rules/beats { Beat }
 import ./rules/link
 import ./rules/session { Session }
 import ./screens/review { Review }
-import ./screens/shared { NoReport, Shared }
 import ./screens/watch { Watch }
 import ./sitting
 import ./sound { BrowserSpeaker, Speaker }
@@ -36,7 +37,7 @@ view Page() {
         "Does the Bell Work?"
       </p>
       match navigation.current {
-        :own_class => <a class="button" href={address.to_game}>"Back to the game"</a>
+        :own_class => <BackToGame/>
         :game => {
           <Progress turn={sitting.session.turn()}/>
           <Tools/>
@@ -46,8 +47,8 @@ view Page() {
     </header>
     <main class.from-the-top={navigation.current is :own_class}>
       match navigation.current {
-        :report(code) => <Shared code={code}/>
-        :own_class => <Classroom/>
+        :report(code) => <SharedReport code={code}/>
+        :own_class => <OwnClass/>
         :shared_class(code) => <SharedClass code={code}/>
         :mangled_report => <NoReport/>
         :game => <Game/>

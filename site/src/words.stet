@@ -1,7 +1,8 @@
-// The sentences that depend on numbers.
+// The words that depend on a number, or on what the rules found.
 import ./rules/casting
 import ./rules/habits { Pull }
 import ./rules/piles { Effect, Piles }
+import ./rules/roll { Reason }
 import ./rules/suspects { Verdict }
 import ./rules/trust { Trust }
 
@@ -70,5 +71,24 @@ pub fn faith(useless: Effect, stingy: Effect) -> Str {
     :some_faith => "A useless bell earned some of your faith."
     :not_fooled => "The generous bell didn't fool you."
     :blamed => "You blamed a bell that did nothing at all."
+  }
+}
+
+// Says the same of some of a class, and follows their number.
+pub table trust_label(trust: Trust, count: Int) -> Str {
+  :more_than_stingy | _ => "trusted it more than the bell that worked"
+  :some_faith       | _ => "gave it some faith"
+  :not_fooled       | 1 => "wasn't fooled"
+  :not_fooled       | _ => "weren't fooled"
+  :blamed           | _ => "blamed it"
+}
+
+// Says why a line of a teacher's list wasn't counted.
+pub fn reason_label(reason: Reason) -> Text {
+  match reason {
+    :no_link => "no link"
+    :several_links => "more than one link"
+    :does_not_open => "the link doesn't open"
+    :same_report(line) => "the same report as line {line}"
   }
 }

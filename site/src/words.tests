@@ -28,3 +28,6 @@ expect faith(11, 11) == "A useless bell earned some of your faith."
 expect faith(-10, -50) == "The generous bell didn't fool you."
 expect faith(0, 0) == "The generous bell didn't fool you."
 expect faith(-11, -50) == "You blamed a bell that did nothing at all."
+
+expect [0, 1, 2].map(count => "{trust_label(:not_fooled, count)}")
+  == ["weren't fooled", "wasn't fooled", "weren't fooled"]

@@ -2,14 +2,8 @@
 import ../rules/summary { Summary }
 import ../rules/tally
 import ../rules/trust { Trust }
+import ../words
 import ./dot_chart { DotChart }
-
-table label(trust: Trust) -> Str {
-  :more_than_stingy => "trusted it more than the bell that worked"
-  :some_faith       => "gave it some faith"
-  :not_fooled       => "weren't fooled"
-  :blamed           => "blamed it"
-}
 
 pub view Believers(reports: List<Summary>) {
   <section class="believers">
@@ -19,7 +13,7 @@ pub view Believers(reports: List<Summary>) {
         count = tally.with_trust(reports, trust)
         <li class="sheet">
           <b class="you">"{count}"</b>
-          " {if trust == :not_fooled and count == 1 { "wasn't fooled" } else { label(trust) }}"
+          " {words.trust_label(trust, count)}"
         </li>
       }
     </ul>

@@ -1,5 +1,5 @@
 // The end of the player's own report: a link to send, and another go.
-import ../classroom/entrance { ForTeachers }
+import ../entrances { ForTeachers }
 import ../link_field { LinkField }
 import ../rules/address
 import ../rules/link

@@ -2,8 +2,8 @@
 import ./formulas { counts_of, formula }
 import ./piles { Effect, Episode, Piles, episodes_per_rat }
 
-// Links that have been sent depend on these cases' order, which breaks ties, and on a word for each,
-// which `habit_word` in class_link.stet keeps for them.
+// Links that have been sent depend on these cases' order, which breaks ties, and on a word for
+// each, which `habit_word` in class_link.stet keeps for them.
 pub table Habit | title: Str     | question: Str {
   collector     | "Collector"    | "How often did a ring and a treat come together?"
   bell_watcher  | "Bell Watcher" | "When the bell rang, did a treat follow?"

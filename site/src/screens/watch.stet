@@ -2,7 +2,7 @@
 import icons { Icon }
 import ../art/cast { Character, character_for }
 import ../art/scene { Scene }
-import ../classroom/entrance { ForTeachers }
+import ../entrances { ForTeachers }
 import ../playback { Pace }
 import ../rules/casting { opener_count }
 import ../rules/habits { Habit }

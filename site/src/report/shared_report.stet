@@ -1,10 +1,9 @@
 // Shows a report that came by a link. It leaves this tab's own session alone.
-import ../classroom/entrance { ForTeachers }
-import ../report/report { Report }
-import ../rules/address
+import ../entrances { ForTeachers, Invitation }
 import ../rules/link
+import ./report { Report }
 
-pub view Shared(code: Str) {
+pub view SharedReport(code: Str) {
   live found = link.replay(code)
 
   if @found is some(session) {
@@ -29,8 +28,4 @@ pub view NoReport() {
     </p>
     <Invitation/>
   </section>
-}
-
-pub view Invitation() {
-  <a class="button primary" href={address.to_game}>"Play it yourself"</a>
 }

@@ -1,0 +1,1 @@
+.hide-names { font-size: 1.15rem; }

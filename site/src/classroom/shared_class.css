@@ -1,0 +1,1 @@
+.exits { --gap: 1.25rem; }
