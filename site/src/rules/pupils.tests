@@ -1,5 +1,5 @@
 // The links and lists that the class page's tests share.
-import ./roll { Roll, read_list }
+import ./roll { Reason, Roll, read_list }
 import ./summary { Shelf }
 
 pub const code_a = "0e784e34.4812_80_50_50_90_40_10"
@@ -36,3 +36,5 @@ pub fn roll_of(text: Str) -> Roll {
   var shelf = Shelf()
   read_list(text, edit shelf)
 }
+
+pub fn reasons_in(text: Str) -> List<Reason> { roll_of(text).left_out.map(left => left.reason) }

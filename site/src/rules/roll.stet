@@ -1,12 +1,7 @@
-// Reads a teacher's list, a pupil to a line, into those who count and the lines that don't.
-import unicode
-import url
+// Counts a teacher's list into its pupils and the lines that are left out. How one line is read is
+// in list_line.stet.
+import ./list_line { links_in }
 import ./summary { Shelf, Summary, summarize }
-
-const after_link = ascii_set(`.!">)`)
-
-// A browser drops these from the end of an address.
-const control_characters = ascii_set_where(c => c < ' ')
 
 pub data Pupil { key line: Int, name: Text, report: Summary, is_name_repeated: Bool = false }
 
@@ -69,7 +64,7 @@ pub spec fn Roll.mentions(self, line: Int) -> Int {
 }
 
 spec fn report_on(written: Str) -> Summary? {
-  if links_in(written).size == 1 { summarize(code_in(links_in(written)[0])) } else { none }
+  if links_in(written).size == 1 { summarize(try links_in(written)[0].code()) } else { none }
 }
 
 spec fn has_report(lines: [Str], pupil: Pupil) -> Bool {
@@ -109,7 +104,8 @@ fn Roll.add(edit self, line: Int, written: Str, edit shelf: Shelf) {
     return
   }
 
-  report = shelf.open(code_in(link)) else {
+  opened = if link.code() is some(code) { shelf.open(code) } else { none }
+  report = opened else {
     @left_out.push(LeftOut { line, reason: :does_not_open })
     return
   }
@@ -119,34 +115,7 @@ fn Roll.add(edit self, line: Int, written: Str, edit shelf: Shelf) {
     return
   }
 
-  name = name_in(written.cut_text(link).0)
-  @pupils.push(Pupil { line, name: if name.is_empty() { by_line(line) } else { name }, report })
-}
-
-fn links_in(written: Str) -> List<Str> {
-  unicode.split_where(written, is_separator).filter_map(link_in)
-}
-
-// Unicode doesn't count its two zero-width spaces as white space.
-fn is_separator(c: Char) -> Bool { c.is_space() or c is ',' | ';' | '\u{200b}' | '\u{feff}' }
-
-fn link_in(word: Str) -> Str? {
-  (before, some(_)) = word.cut_text("report=") else return none
-  start = ["http://", "https://"].filter_map(scheme => before.bytes.find_bytes(scheme)).min() else 0
-  word[start..].trim_end_chars(after_link)
-}
-
-fn name_in(before_link: Str) -> Str {
-  rest = unicode.split_prefix_where(before_link, is_around_name).1
-  unicode.split_suffix_where(rest, c => is_around_name(c) or c is '<' | '(').0
-}
-
-fn is_around_name(c: Char) -> Bool { is_separator(c) or c is ':' | '"' }
-
-// The code that this page would read from a link's query, or "" if there's none.
-fn code_in(link: Str) -> Text {
-  query = link.trim_end_chars(control_characters).cut('?').1 else return ""
-  url.find_param(query.cut('#').0, "report") else ""
+  @pupils.push(Pupil { line, name: link.name() else by_line(line), report })
 }
 
 pub fn by_line(line: Int) -> Text { "Line {line}" }
