@@ -30,10 +30,26 @@ test "the first screen and both kinds of report lead to the class page" {
   expect attendance(tab) == "" and not gives_the_bells_away(tab)
 }
 
-test "an address with both a report and a class still opens the report" {
+test "an address with both a report and a class opens the report" {
   tab = open_tab(each("/?class&report={code_a}", "/?report={code_a}&class=7b"))
   expect tab.texts(css("h1")) == ["You judge like a Forecaster."] and gives_the_bells_away(tab)
   expect not tab.is_visible("Back to the game")
+}
+
+test "README.md's list gives the figures that it says" {
+  lines = [
+    "Ana http://127.0.0.1:8080/?report={code_a}",
+    "Ben http://127.0.0.1:8080/?report=dee5df3a.206_50_10_15_0_20_20",
+    "Cal http://127.0.0.1:8080/?report=d7a6ec18.31_40_0_10_-10_-50_-20",
+    "Dee was absent",
+  ]
+
+  tab = open_class(lines.join("\n"))
+  expect all_figures(tab)[..2] == ["3 lines counted, 1 not counted.", "Line 4: no link"]
+  expect tab.texts(css(".trust-counts b")) == ["2", "0", "1", "0"]
+  expect tab.texts(css(".median b")) == ["+50", "+40"]
+  expect column(tab, 2) == ["Ana", "Ben", "Cal"]
+  expect column(tab, 3) == ["Forecaster", "Collector", "Experimenter"]
 }
 
 test "the lines that weren't counted are listed with their reasons" {
